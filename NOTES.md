@@ -1,0 +1,20 @@
+# Notes
+
+## Open questions
+- **Does the controller tell code 0123 from 123 when the field is padded with zeros?** Both are
+  written as the same columns, so we take them to be one code, and two tenants can't have one each.
+  The same goes for tenant ids. If leading zeros matter at the keypad, pad codes with spaces.
+- **Can the controller take letters outside ASCII?** A column may be a byte or a character, and a
+  wrong guess would shift the fields after it. So a value such as José stops the run.
+- **What if the old roster already has a duplicated code, or a value that's too wide?** We stop, as
+  for the new one, since we can't know what the controller holds.
+
+## Rules that must always hold
+1. After every single record, no code belongs to two tenants.
+2. Applying the whole file to the old roster gives exactly the new roster.
+3. The controller is never told to add a tenant it has, or to change or remove one it doesn't have.
+4. A tenant who stays is never locked out, except to break a circle, and a tenant whose entry is
+   the same in both rosters is never touched.
+5. Every value is in its own columns, whole: nothing is cut short or spills into the next field.
+6. A duplicated code, a value that's too wide or any other mistake in the input stops the run before
+   anything is written, and the controller is never left half an update file.
