@@ -1,0 +1,18 @@
+// Tenants and rosters for tests.
+import ./roster { Roster, Tenant }
+
+// Makes a tenant from a word such as "a1x": an id, a code and any other details.
+pub fn tenant(word: Str) -> Tenant {
+  Tenant { id: [word[0]], code: [word[1]], row: copy word.bytes }
+}
+
+// Makes a roster from words such as "a1 b2".
+pub fn roster_of(words: Str) -> Roster {
+  var made = Roster.new()
+  for word in words.words() {
+    expect made.is_code_free_for(tenant(word))
+    made.put(tenant(word))
+  }
+
+  made
+}
