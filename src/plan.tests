@@ -1,4 +1,5 @@
 import random
+import ./controller { Action }
 import ./samples { roster_of }
 
 table sign(action: Action) -> Str {
