@@ -1,0 +1,158 @@
+// The shape of the controller's records. A Layout can only be made if it's sound.
+import ./controller { Action }
+import ./field { Field, Misfit }
+import ./roster { Tenant }
+
+// The fields that every layout has. Any other is copied from the roster's column of that name.
+pub const action_name = "action"
+pub const id_name = "tenant"
+pub const code_name = "code"
+
+pub table LineEnding | text: Str {
+  crlf               | "\r\n"
+  lf                 | "\n"
+  cr                 | "\r"
+  nothing            | ""
+}
+
+pub data Markers { add: List<u8>, change: List<u8>, remove: List<u8> }
+
+pub fn Markers.of(self, action: Action) -> [u8] {
+  match action {
+    :add => @add
+    :change => @change
+    :remove => @remove
+  }
+}
+
+// `fields` are those that a roster fills, so they leave out the action. `markers` are padded.
+pub type Layout {
+  pub readonly length: Size,
+  pub readonly line_ending: LineEnding,
+  pub readonly markers: Markers,
+  pub readonly action_field: Field,
+  pub readonly id_field: Field,
+  pub readonly code_field: Field,
+  pub readonly fields: List<Field>,
+}
+  claim @fields.has(@id_field) and @id_field.name == id_name
+  claim @fields.has(@code_field) and @code_field.name == code_name
+  claim are_apart(@fields, @length) and @action_field.end <= @length
+  claim every field in @fields { is_apart(field, @action_field) }
+  claim every action: Action { @markers.of(action).size == @action_field.width() }
+  claim @markers.add != @markers.change and @markers.add != @markers.remove
+  claim @markers.change != @markers.remove
+
+pub spec fn is_apart(one: Field, other: Field) -> Bool {
+  one.end <= other.start or other.end <= one.start
+}
+
+pub spec fn are_apart(fields: [Field], length: Int) -> Bool {
+  every at, field in fields {
+    field.end <= length and every earlier in 0..at { is_apart(fields[earlier], field) }
+  }
+}
+
+pub type Flaw =
+  | missing_field(name: Text)
+  | repeated_field(name: Text)
+  | past_end(name: Text, length: Size)
+  | overlap(first: Text, second: Text)
+  | bad_marker(action: Action, misfit: Misfit)
+  | same_markers
+
+Flaw is Shown {
+  fn text(self) -> Text {
+    match self {
+      :missing_field(name) => "there's no field named {name}"
+      :repeated_field(name) => "there are two fields named {name}"
+      :past_end(name, length) => "field {name} goes past the record's last column, {length}"
+      :overlap(first, second) => "fields {first} and {second} overlap"
+      :bad_marker(action, misfit) => "the marker for {action.name} {misfit}"
+      :same_markers => "two of the markers are the same once they're padded"
+    }
+  }
+}
+
+fn check_positions(fields: [Field], length: Size) {
+  claim if succeeds { are_apart(fields, length) }
+
+  for at, field in fields {
+    if field.end > length { fail Flaw.past_end(field.name, length) }
+    for earlier in fields[..at] {
+      if earlier.name == field.name { fail Flaw.repeated_field(field.name) }
+      if earlier.overlaps(field) { fail Flaw.overlap(earlier.name, field.name) }
+    }
+  }
+}
+
+fn position_of(fields: [Field], name: Str) -> Size {
+  fields.find_where(field => field.name == name) else fail Flaw.missing_field(name)
+}
+
+fn padded_marker(field: Field, markers: Markers, action: Action) -> List<u8> {
+  field.padded(markers.of(action)) catch misfit { fail Flaw.bad_marker(action, misfit) }
+}
+
+pub fn Layout.new(
+  length: Size,
+  line_ending: LineEnding,
+  markers: Markers,
+  all_fields: [Field],
+) -> Layout {
+  check_positions(all_fields, length)
+  var fields = copy all_fields
+  action_field = fields.remove(position_of(fields, action_name))
+  id_field = fields[position_of(fields, id_name)]
+  code_field = fields[position_of(fields, code_name)]
+
+  add = padded_marker(action_field, markers, :add)
+  change = padded_marker(action_field, markers, :change)
+  remove = padded_marker(action_field, markers, :remove)
+  if add == change or add == remove or change == remove { fail Flaw.same_markers }
+
+  Layout {
+    length,
+    line_ending,
+    markers: Markers { add, change, remove },
+    action_field,
+    id_field,
+    code_field,
+    fields,
+  }
+}
+
+// The tenant's id and code are the ones that the controller will find in their row.
+pub spec fn Layout.describes(self, tenant: Tenant) -> Bool {
+  tenant.row.size == @length
+    and tenant.id == tenant.row[@id_field.start..@id_field.end]
+    and tenant.code == tenant.row[@code_field.start..@code_field.end]
+}
+
+pub data BadValue { name: Text, misfit: Misfit }
+
+// Makes a tenant from a value for each of `fields`. Columns that no field takes are spaces.
+pub fn Layout.tenant(self, values: [Text]) -> Tenant {
+  require values.size == @fields.size
+  claim succeeds == every at, field in @fields { field.can_hold(values[at]) }
+  claim if succeeds { @describes(result) }
+  claim if succeeds {
+    every at, field in @fields {
+      field.is_cell_for(result.row[field.start..field.end], values[at])
+    }
+  }
+
+  var row = List.filled(@length, u8(' '))
+  for at, field in @fields {
+    invariant row.size == @length
+    invariant every done, filled in @fields[..at] {
+      filled.can_hold(values[done])
+        and filled.is_cell_for(row[filled.start..filled.end], values[done])
+    }
+
+    cell = field.padded(values[at]) catch misfit { fail BadValue { name: field.name, misfit } }
+    field.write(edit row, cell)
+  }
+
+  Tenant { id: @id_field.cell_in(row), code: @code_field.cell_in(row), row }
+}
