@@ -1,4 +1,4 @@
-// Tenants and rosters for tests.
+// Tenants, rosters and a layout for tests.
 import ./roster { Roster, Tenant }
 
 // Makes a tenant from a word such as "a1x": an id, a code and any other details.
@@ -16,3 +16,17 @@ pub fn roster_of(words: Str) -> Roster {
 
   made
 }
+
+pub const layout_text = """
+  # A small controller.
+  length 16
+  ending lf
+  marker add    A
+  marker change C
+  marker remove D
+
+  field action 1     left  space
+  field tenant 2-4   right 0
+  field code   6-9   right 0
+  field name   11-16 left  .
+  """

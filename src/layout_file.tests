@@ -1,0 +1,74 @@
+import ./samples { layout_text }
+
+// Returns the complaint about the sample layout once it has this edit.
+fn complaint(before: Str, after: Str) -> Text {
+  _ = parse(layout_text.replace(before, after)) catch mistake {
+    return if mistake.line is some(line) { "{line}: {mistake.message}" } else { mistake.message }
+  }
+
+  "accepted"
+}
+
+test "reads every setting" {
+  parsed = parse(layout_text)
+  expect parsed.length == 16 and parsed.line_ending == :lf
+  expect parsed.markers == Markers { add: ['A'], change: ['C'], remove: ['D'] }
+  expect parsed.action_field
+    == Field { name: "action", start: 0, end: 1, alignment: :left, pad: ' ' }
+  expect parsed.fields == [
+    Field { name: "tenant", start: 1, end: 4, alignment: :right, pad: '0' },
+    Field { name: "code", start: 5, end: 9, alignment: :right, pad: '0' },
+    Field { name: "name", start: 10, end: 16, alignment: :left, pad: '.' },
+  ]
+}
+
+test "reads a file that was saved on Windows" {
+  expect parse("\u{feff}" + layout_text.replace("\n", "\r\n")).fields == parse(layout_text).fields
+}
+
+test "a marker may be a space, and # only starts a comment at the start of a line" {
+  expect parse(layout_text.replace("change C", "change space")).markers.change == " ".bytes
+  expect parse(layout_text.replace("left  .", "left #")).fields[2].pad == '#'
+}
+
+test "a bad line is refused with its number" {
+  expect complaint("length 16", "lenght 16")
+    == "2: expected a line that starts with length, ending, marker or field"
+  expect complaint("length 16", "length") == "2: expected a line such as: length 40"
+  expect complaint("ending lf", "ending lf # Unix") == "3: expected a line such as: ending crlf"
+  expect complaint("ending lf", "ending dos")
+    == `3: expected crlf, lf, cr or nothing, but found "dos"`
+  expect complaint("add    A", "add") == "4: expected a line such as: marker add A"
+  expect complaint("remove D", "delete D")
+    == `6: expected add, change or remove, but found "delete"`
+  expect complaint("left  .", "left") == "11: expected a line such as: field code 8-13 right 0"
+  expect complaint("left  .", "center .") == `11: expected left or right, but found "center"`
+  expect complaint("left  .", each("left ..", "left é", "left \u{1}"))
+    == "11: the padding has to be one printable ASCII character, or the word space"
+}
+
+test "columns count up from 1" {
+  number = each("0", "", "x", "+2", "4294967296", "99999999999999999999")
+  expect complaint("2-4", "{number}-4")
+    == "9: expected a number from 1 to 4294967295, but found \"{number}\""
+  expect complaint("2-4", "4-2") == "9: the columns 4-2 run backward"
+}
+
+test "each setting is given exactly once" {
+  expect complaint("length 16", "") == `there's no "length" line`
+  expect complaint("ending lf", "") == `there's no "ending" line`
+  expect complaint("marker change C", "") == `there's no "marker change" line`
+  expect complaint("ending lf", "length 16") == "3: the length is given twice"
+  expect complaint("length 16", "ending lf") == "3: the ending is given twice"
+  expect complaint("change C", "add C") == "5: the marker for add is given twice"
+}
+
+test "an unsound layout is refused" {
+  expect complaint("field code", "field pin") == "there's no field named code"
+  expect complaint("field name", "field Code") == "there are two fields named code"
+  expect complaint("11-16", "11-17") == "field name goes past the record's last column, 16"
+  expect complaint("2-4", "2-6") == "fields tenant and code overlap"
+  expect complaint("add    A", "add AD")
+    == "the marker for add has 2 characters, but its field has room for 1"
+  expect complaint("change C", "change A") == "two of the markers are the same once they're padded"
+}
