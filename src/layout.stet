@@ -1,7 +1,7 @@
 // The shape of the controller's records. A Layout can only be made if it's sound.
 import ./controller { Action }
 import ./field { Field, Misfit }
-import ./roster { Tenant }
+import ./roster { Roster, Tenant }
 
 // The fields that every layout has. Any other is copied from the roster's column of that name.
 pub const action_name = "action"
@@ -127,6 +127,10 @@ pub spec fn Layout.describes(self, tenant: Tenant) -> Bool {
   tenant.row.size == @length
     and tenant.id == tenant.row[@id_field.start..@id_field.end]
     and tenant.code == tenant.row[@code_field.start..@code_field.end]
+}
+
+pub spec fn Layout.describes_all(self, roster: Roster) -> Bool {
+  every _, tenant in roster.tenants { @describes(tenant) }
 }
 
 pub data BadValue { name: Text, misfit: Misfit }

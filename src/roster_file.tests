@@ -1,0 +1,62 @@
+import ./layout_file
+import ./samples { layout_text }
+
+fn rows_of(text: Str) -> List<Text> {
+  parse(text, layout_file.parse(layout_text)).tenants.map((_, tenant) => tenant.row.utf8_lossy())
+}
+
+fn complaints(text: Str) -> List<Text> {
+  _ = rows_of(text) catch Mistakes(mistakes) {
+    return mistakes.all.map(each => if each.line is some(line) {
+      "{line}: {each.message}"
+    } else {
+      each.message
+    })
+  }
+
+  []
+}
+
+test "columns are found by name, and those that the layout doesn't use are ignored" {
+  expect rows_of("Name,phone, CODE ,tenant\nAnn,☎ 555,12,7\n,,9876,100\n")
+    == [" 007 0012 Ann...", " 100 9876 ......"]
+}
+
+test "reads what a spreadsheet saves" {
+  expect rows_of("\u{feff}tenant,code,name\r\n 7 , 12,\"Li, Bo\"\r\n,,\r\n\r\n")
+    == [" 007 0012 Li, Bo"]
+}
+
+test "a roster may have no tenants, but it has to have its header" {
+  expect rows_of("tenant,code,name\n") == []
+  expect complaints("") == ["there's no column named tenant"]
+  expect complaints("tenant,code\n1,2\n") == ["there's no column named name"]
+}
+
+test "a code or a tenant can't appear twice, even if only the padding makes them equal" {
+  expect complaints("tenant,code,name\n1,12,a\n2,34,b\n3,{each("12", "012")},c\n")
+    == ["4: the code is the same as on line 2"]
+  expect complaints("tenant,code,name\n1,12,a\n{each("1", "001")},{each("12", "34")},a\n")
+    == ["3: the tenant is the same as on line 2"]
+}
+
+test "every bad row is reported" {
+  expect complaints(
+    "tenant,code,name\n1,12345,a\n2,,b\n,3,c\n4,4,Zoë\n5,5,ok\n6,6,\"a\nb\"\n7,7,Bernard\n"
+  )
+    == [
+      "2: the code has 5 characters, but its field has room for 4",
+      "3: the code is blank",
+      "4: the tenant is blank",
+      "5: the name has a character that isn't printable ASCII",
+      "7: the name has a character that isn't printable ASCII",
+      "9: the name has 7 characters, but its field has room for 6",
+    ]
+}
+
+test "broken CSV is refused" {
+  expect complaints("tenant,code,name\n1,2,\"Ann\n") == ["2: a quote isn't closed"]
+  expect complaints("tenant,code,name\n1,2\n")
+    == ["2: a row has a different number of cells than the header"]
+  expect complaints("tenant,code,name,Code\n") == ["1: two columns have the same name"]
+}
