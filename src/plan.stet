@@ -13,10 +13,16 @@ type Planner {
     @gate.tenants.get(id) == gate_after(@start, @updates).get(id)
   }
   claim controller.is_safe_so_far(@start, @goal, @updates)
+  claim every _, held in @gate.tenants { is_in_either(held, @start, @goal) }
+  claim every update in @updates { is_in_either(update.tenant, @start, @goal) }
   claim every code, tenant in @waiting { tenant.code == code and is_unsent(tenant, @gate, @goal) }
   claim every id, tenant in @goal.tenants {
     @gate.tenants.get(id) == tenant or @waiting.get(tenant.code) == tenant
   }
+
+pub spec fn is_in_either(tenant: Tenant, start: Roster, goal: Roster) -> Bool {
+  start.tenants.get(tenant.id) == tenant or goal.tenants.get(tenant.id) == tenant
+}
 
 spec fn is_unsent(tenant: Tenant, gate: Roster, goal: Roster) -> Bool {
   goal.tenants.get(tenant.id) == tenant and gate.tenants.get(tenant.id) != tenant
@@ -143,6 +149,7 @@ fn Planner.break_circle(edit self, take member: Tenant) {
 
 pub fn updates_between(before: Roster, after: Roster) -> List<Update> {
   claim controller.is_right_plan(before, after, result)
+  claim every update in result { is_in_either(update.tenant, before, after) }
   claim terminates
 
   var planner = Planner.new(before, after)

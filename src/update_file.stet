@@ -1,0 +1,56 @@
+// Turns two rosters into the bytes that the controller reads.
+import ./controller { Update, is_right_plan }
+import ./layout { Layout }
+import ./plan
+import ./roster { Roster }
+
+pub data UpdateFile { updates: List<Update>, bytes: List<u8> }
+
+// The controller finds the update's marker, tenant, code and other values in their columns.
+pub spec fn is_record_of(record: [u8], update: Update, layout: Layout) -> Bool {
+  layout.describes(update.tenant)
+    and record.size == layout.length + layout.line_ending.text.size
+    and record[layout.length..] == layout.line_ending.text.bytes
+    and record[layout.action_field.start..layout.action_field.end]
+      == layout.markers.of(update.action)
+    and record[layout.id_field.start..layout.id_field.end] == update.tenant.id
+    and record[layout.code_field.start..layout.code_field.end] == update.tenant.code
+    and every field in layout.fields {
+      record[field.start..field.end] == update.tenant.row[field.start..field.end]
+    }
+}
+
+// The bytes are one record for each update, in order, and nothing else.
+pub spec fn spells(bytes: [u8], updates: [Update], layout: Layout) -> Bool {
+  last = updates.last() else return bytes.size == 0
+  start = bytes.size - layout.length - layout.line_ending.text.size
+  start >= 0
+    and is_record_of(bytes[start..], last, layout)
+    and spells(bytes[..start], updates[..updates.size - 1], layout)
+}
+
+fn record_of(update: Update, layout: Layout) -> List<u8> {
+  proved require layout.describes(update.tenant)
+  claim is_record_of(result, update, layout)
+
+  var record = copy update.tenant.row
+  layout.action_field.write(edit record, layout.markers.of(update.action))
+  record.extend(layout.line_ending.text)
+  record
+}
+
+pub fn between(before: Roster, after: Roster, layout: Layout) -> UpdateFile {
+  proved require layout.describes_all(before) and layout.describes_all(after)
+  claim is_right_plan(before, after, result.updates)
+  claim spells(result.bytes, result.updates, layout)
+
+  updates = plan.updates_between(before, after)
+  var bytes = List<u8>()
+  for at, update in updates {
+    invariant spells(bytes, updates[..at], layout)
+
+    bytes.append(record_of(update, layout))
+  }
+
+  UpdateFile { updates, bytes }
+}

@@ -1,0 +1,45 @@
+import ./layout_file
+import ./roster_file
+import ./samples { layout_text }
+
+fn written(before: Str, after: Str, layout_source: Str = layout_text) -> Text {
+  layout = layout_file.parse(layout_source)
+  old_roster = roster_file.parse("tenant,code,name\n{before}", layout)
+  new_roster = roster_file.parse("tenant,code,name\n{after}", layout)
+  between(old_roster, new_roster, layout).bytes.utf8_lossy()
+}
+
+test "a remove carries the old values, and an add or a change the new ones" {
+  expect written("1,11,Ann\n2,22,Bo", "2,11,Bob\n3,22,Cy") == """
+    D001 0011 Ann...
+    C002 0011 Bob...
+    A003 0022 Cy....
+
+    """
+}
+
+test "a difference that padding hides needs no record" {
+  expect written("1,11,Ann", "01,0011,Ann.") == ""
+}
+
+test "a circle is noticed even if the codes are spelled differently" {
+  expect written("1,11,Ann\n2,22,Bo", "1,022,Ann\n2,0011,Bo") == """
+    D001 0011 Ann...
+    C002 0011 Bo....
+    A001 0022 Ann...
+
+    """
+}
+
+test "every record has the layout's ending" {
+  (name, ending) = each(("crlf", "\r\n"), ("lf", "\n"), ("cr", "\r"), ("nothing", ""))
+  expect written("", "1,11,Ann\n2,22,Bo", layout_text.replace("ending lf", "ending {name}"))
+    == "A001 0011 Ann...{ending}A002 0022 Bo....{ending}"
+}
+
+test "the marker can be in any columns" {
+  moved = layout_text
+    .replace("length 16", "length 20")
+    .replace("action 1     left  space", "action 17-19 right *")
+  expect written("", "1,11,Ann", moved) == " 001 0011 Ann...**A \n"
+}
