@@ -7,6 +7,7 @@ import ./layout_file
 import ./mistake { Mistake }
 import ./roster { Roster }
 import ./roster_file
+import ./summary
 import ./update_file
 
 const program = "gate-update"
@@ -75,6 +76,7 @@ fn run(options: Options) {
   after = read_roster(options.new_roster, layout)
   file = update_file.between(before, after, layout)
   save(options.out.path(), file.bytes)
+  for line in summary.lines(file.updates, after) { tell(line) }
 }
 
 fn tell(message: Str) { io.print_error("{program}: {system.unquoted_line(message)}") }

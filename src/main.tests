@@ -22,7 +22,14 @@ fn refusal(message: Str) -> CommandResult {
 
 test "writes the update file" with scenarios {
   with_tool(() => {
-    expect run_command(command) == CommandResult {}
+    expect run_command(command) == CommandResult {
+      stderr: """
+        gate-update: wrote 5 records (2 adds, 1 change, 2 removes)
+        gate-update: tenant 001 is removed and added back, to break a circle of codes
+
+        """,
+    }
+
     expect read_file("out") == """
       D003 0033 Cy....
       A005 0033 Ed....
@@ -37,7 +44,8 @@ test "writes the update file" with scenarios {
 test "equal rosters replace an earlier file with an empty one" with scenarios {
   with_tool(() => {
     write_file("out", "earlier")
-    expect run_command("old.csv old.csv layout -o out") == CommandResult {}
+    expect run_command("old.csv old.csv layout -o out")
+      == CommandResult { stderr: "gate-update: wrote 0 records (0 adds, 0 changes, 0 removes)\n" }
     expect read_file("out") == ""
   })
 }
