@@ -43,3 +43,29 @@ test "the marker can be in any columns" {
     .replace("action 1     left  space", "action 17-19 right *")
   expect written("", "1,11,Ann", moved) == " 001 0011 Ann...**A \n"
 }
+
+type Input = old_roster | new_roster | layout
+
+// Changes one byte of an input, or cuts it off there.
+test "damaged input is refused, or gives whole records" (
+  input: Input,
+  position: u16,
+  new_byte: u8?,
+) {
+  var texts: List<Text> = [
+    "tenant,code,name\n1,11,Ann\n2,22,\"B, o\"\n",
+    "name,code,tenant\r\nAnn,22,1\r\nBo,11,2\r\n",
+    layout_text,
+  ]
+  var bytes = copy texts[Int(input)].bytes
+  at = Int(position) % bytes.size
+  if new_byte is some(byte) { bytes[at] = byte } else { bytes.truncate(at) }
+  texts[Int(input)] = bytes.utf8_lossy()
+
+  layout = layout_file.parse(texts[2]) catch _ { return }
+  before = roster_file.parse(texts[0], layout) catch _ { return }
+  after = roster_file.parse(texts[1], layout) catch _ { return }
+  file = between(before, after, layout)
+  records = file.bytes.utf8_lossy().lines()
+  expect records.size == file.updates.size and records.all(record => record.size == layout.length)
+}

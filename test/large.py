@@ -1,0 +1,75 @@
+#!/usr/bin/env python3
+"""Runs the built program on large rosters, and plays each update file on a pretend controller."""
+import os
+import random
+import subprocess
+
+TENANTS = 200_000
+LAYOUT = """
+length 32
+ending nothing
+marker add    NEW
+marker change MOD
+marker remove X
+field code   1-8   right 0
+field action 10-12 left  -
+field tenant 13-20 left  space
+field unit   25-32 right .
+"""
+RECORD_LENGTH = 32
+
+
+def write_roster(name, roster):
+    with open(name, "w") as file:
+        file.write("unit,tenant,code\n")
+        file.writelines(f"{unit},{tenant},{code}\n" for tenant, (code, unit) in roster.items())
+
+
+def check(old, new):
+    """Checks the rules after every record, and returns how many records there were."""
+    write_roster("old.csv", old)
+    write_roster("new.csv", new)
+    command = [os.environ["PROGRAM"], "old.csv", "new.csv", "layout", "--out", "updates"]
+    subprocess.run(command, check=True, capture_output=True, timeout=60)
+    with open("updates", newline="") as file:
+        updates = file.read()
+    assert len(updates) % RECORD_LENGTH == 0
+
+    gate = dict(old)
+    codes_in_use = {code for code, _ in gate.values()}
+    for start in range(0, len(updates), RECORD_LENGTH):
+        record = updates[start : start + RECORD_LENGTH]
+        marker, tenant = record[9:12], record[12:20].rstrip(" ")
+        code, unit = int(record[0:8]), record[24:32].lstrip(".")
+        assert marker in ("NEW", "MOD", "X--"), record
+        assert (marker == "NEW") == (tenant not in gate), record
+        if marker != "NEW":
+            codes_in_use.remove(gate.pop(tenant)[0])
+        if marker != "X--":
+            assert code not in codes_in_use, record
+            codes_in_use.add(code)
+            gate[tenant] = (code, unit)
+
+    assert gate == new
+    return len(updates) // RECORD_LENGTH
+
+
+def yard(code_for):
+    return {f"T{n}": (code_for(n), f"U{n}") for n in range(TENANTS)}
+
+
+def random_yard(rng):
+    pool = range(TENANTS * 11 // 10)
+    pairs = zip(rng.sample(pool, TENANTS), rng.sample(pool, TENANTS))
+    return {f"T{n}": (code, f"U{rng.randrange(3)}") for n, code in pairs}
+
+
+with open("layout", "w") as layout:
+    layout.write(LAYOUT)
+
+start = yard(lambda n: n)
+assert check(start, yard(lambda n: n + 1)) == TENANTS, "one long chain"
+assert check(start, yard(lambda n: (n + 1) % TENANTS)) == TENANTS + 1, "one long circle"
+assert check(start, yard(lambda n: n ^ 1)) == TENANTS * 3 // 2, "everyone swaps"
+rng = random.Random(1)
+check(random_yard(rng), random_yard(rng))
