@@ -34,8 +34,11 @@ claim before save(_, bytes) {
 
 claim never uses files except [files.read, save]
 
+// Spreadsheets often save in an older encoding than UTF-8. That does no harm, since only ASCII can
+// go in a record: anything else is either refused with its line, or in a column that isn't used.
 fn read_text(file: cli.File) -> Text {
-  io.read_text(file.path()) catch e { fail Failure.unusable("{e.unquoted()}") }
+  bytes = io.read(file.path()) catch e { fail Failure.unusable("{e.unquoted()}") }
+  bytes.utf8_lossy()
 }
 
 fn read_layout(file: cli.File) -> Layout {

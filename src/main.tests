@@ -65,6 +65,18 @@ test "a duplicated code or a wide value in either roster stops the run" with sce
   })
 }
 
+test "an accent in an older encoding matters only in a column that's used" with scenarios {
+  accent: [u8] = [0xe9]
+  with_tool(() => {
+    write_file("new.csv", concat(["tenant,code,name,note\n1,11,Jos", accent, ",\n"]))
+    expect run_command(command)
+      == refusal("new.csv:2: the name has a character that isn't printable ASCII")
+    write_file("new.csv", concat(["tenant,code,name,note\n1,11,Ann,caf", accent, "\n"]))
+    expect run_command(command).exit_code == 0
+    expect read_file("out") == "D002 0022 Bo....\nD003 0033 Cy....\nD004 0044 Di....\n"
+  })
+}
+
 test "a bad layout stops the run" with scenarios {
   with_tool(() => {
     write_file("layout", layout_text.replace("2-4", "2-6"))
