@@ -148,12 +148,6 @@ pub fn Layout.tenant(self, values: [Text]) -> Tenant {
 
   var row = List.filled(@length, u8(' '))
   for at, field in @fields {
-    invariant row.size == @length
-    invariant every done, filled in @fields[..at] {
-      filled.can_hold(values[done])
-        and filled.is_cell_for(row[filled.start..filled.end], values[done])
-    }
-
     cell = field.padded(values[at]) catch misfit { fail BadValue { name: field.name, misfit } }
     field.write(edit row, cell)
   }

@@ -132,6 +132,7 @@ fn Planner.break_circle(edit self, take member: Tenant) {
     @goal.tenants.get(id) == held or (id != (old member).id and (old @gate).tenants.get(id) == held)
   }
 
+  // No code is ready, so each tenant who's waiting is blocked by the holder of their new code.
   prove every id, tenant in @goal.tenants {
     @gate.tenants.get(id) == tenant
       or (not @is_ready(tenant.code)
@@ -147,6 +148,7 @@ fn Planner.break_circle(edit self, take member: Tenant) {
   @hand_on(member.code)
 }
 
+// Takes time in proportion to the rosters' size, however long the chains and circles are.
 pub fn updates_between(before: Roster, after: Roster) -> List<Update> {
   claim controller.is_right_plan(before, after, result)
   claim every update in result { is_in_either(update.tenant, before, after) }
@@ -189,6 +191,8 @@ pub fn updates_between(before: Roster, after: Roster) -> List<Update> {
     if planner.gate.tenants.get(id) is some(held) and held != tenant { planner.break_circle(held) }
   }
 
+  // Nobody is missing either: everyone at the gate now has their new code, so a missing tenant's
+  // code would be free, and would have been handed on.
   prove every id, tenant in after.tenants {
     not planner.is_ready(tenant.code) and planner.gate.tenants.get(id) == tenant
   }

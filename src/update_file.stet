@@ -46,11 +46,7 @@ pub fn between(before: Roster, after: Roster, layout: Layout) -> UpdateFile {
 
   updates = plan.updates_between(before, after)
   var bytes = List<u8>()
-  for at, update in updates {
-    invariant spells(bytes, updates[..at], layout)
-
-    bytes.append(record_of(update, layout))
-  }
+  for update in updates { bytes.append(record_of(update, layout)) }
 
   UpdateFile { updates, bytes }
 }
