@@ -18,3 +18,20 @@
 5. Every value is in its own columns, whole: nothing is cut short or spills into the next field.
 6. A duplicated code, a value that's too wide or any other mistake in the input stops the run before
    anything is written, and the controller is never left half an update file.
+
+## Other rules
+- An add or a change carries all of the tenant's new values, and a remove all of their old ones.
+- A difference in any field of the layout is a change. One that padding hides, or that's in a column
+  the layout doesn't use, isn't.
+- Those who left are removed first, then chains are unwound, and circles come last. The member of a
+  circle who's first in the new roster is the one who's removed and added back.
+- Equal rosters give an empty file. A roster with only its header is valid, and as the new roster it
+  removes everyone.
+- Spaces around a cell are dropped, and rows of blank cells are skipped. The names of columns and
+  fields ignore case, but values don't.
+- A tenant and a code can't be blank, though other values can. A code needn't be digits.
+- Values, markers and padding are printable ASCII. Unused columns may be in any encoding that
+  extends ASCII.
+- The three markers have to differ once they're padded. A column number has to fit in 32 bits.
+- Every bad row of the first bad roster is reported, by its line. Messages never show a code.
+- `--out` replaces an earlier file, but is refused if it names one of the inputs.
