@@ -61,8 +61,8 @@ These assume that the controller starts with the old roster and finds a tenant b
 field. src/controller.stet is that model.
 
 ## What's only tested
-- Reading the command line, the layout file and the CSV, that valid input is accepted, and the
-  messages.
+- Reading the command line, the layout file and the CSV, passing each file on in its proper role,
+  that valid input is accepted, and the messages.
 - That no file could be shorter, and that only one staying tenant is locked out at a time. This is
   tried on every pair of rosters with up to four tenants and four codes, and on random larger ones.
 - That a crash, a power cut or a failing disk leaves the earlier update file or the whole new one.

@@ -100,6 +100,12 @@ pub fn Layout.new(
   markers: Markers,
   all_fields: [Field],
 ) -> Layout {
+  claim if succeeds {
+    result.action_field.is_cell_for(result.markers.add, markers.add)
+      and result.action_field.is_cell_for(result.markers.change, markers.change)
+      and result.action_field.is_cell_for(result.markers.remove, markers.remove)
+  }
+
   check_positions(all_fields, length)
   var fields = copy all_fields
   action_field = fields.remove(position_of(fields, action_name))

@@ -69,6 +69,10 @@ fn check_out_is_not_an_input(options: Options) {
 
 // This replaces the file in one step, since half of one could leave a tenant locked out.
 fn save(out: Path, bytes: [u8]) {
+  claim before io.save(_, written, _) { written == bytes and not io.save called }
+  claim if succeeds { io.save returned _ }
+  claim never uses files except [io.save]
+
   io.save(out, bytes) catch e { fail Failure.unwritten("{e.unquoted()}") }
 }
 

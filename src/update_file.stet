@@ -1,10 +1,19 @@
 // Turns two rosters into the bytes that the controller reads.
-import ./controller { Update, is_right_plan }
+import ./controller { Action, Update, is_right_plan }
 import ./layout { Layout }
 import ./plan
 import ./roster { Roster }
 
 pub data UpdateFile { updates: List<Update>, bytes: List<u8> }
+
+// This is kept apart from `Markers.of`, so that a slip there can't change the claim too.
+pub spec fn marker_for(action: Action, layout: Layout) -> [u8] {
+  match action {
+    :add => layout.markers.add
+    :change => layout.markers.change
+    :remove => layout.markers.remove
+  }
+}
 
 // The controller finds the update's marker, tenant, code and other values in their columns.
 pub spec fn is_record_of(record: [u8], update: Update, layout: Layout) -> Bool {
@@ -12,7 +21,7 @@ pub spec fn is_record_of(record: [u8], update: Update, layout: Layout) -> Bool {
     and record.size == layout.length + layout.line_ending.text.size
     and record[layout.length..] == layout.line_ending.text.bytes
     and record[layout.action_field.start..layout.action_field.end]
-      == layout.markers.of(update.action)
+      == marker_for(update.action, layout)
     and record[layout.id_field.start..layout.id_field.end] == update.tenant.id
     and record[layout.code_field.start..layout.code_field.end] == update.tenant.code
     and every field in layout.fields {
