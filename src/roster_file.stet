@@ -1,62 +1,62 @@
 // Reads a roster from CSV, whose first row names the columns.
-import csv
 import ./layout { Layout, code_name, id_name }
 import ./mistake { Mistake, Mistakes }
 import ./roster { Id, Roster, Tenant }
+import ./sheet { Row }
 
-// `values` has one item for each of the layout's fields, in their order.
-data Row { line: Size, values: List<Text> }
+// `columns` has the position of each of the layout's fields, in their order.
+data Header { width: Size, columns: List<Size> }
 
-fn column_for(name: Str, header: [Text]) -> Size {
-  header.find(name) else fail Mistake { line: none, message: "there's no column named {name}" }
+fn column_for(name: Str, names: [Text]) -> Size {
+  names.find(name) else fail Mistake { line: none, message: "there's no column named {name}" }
 }
 
-fn read_rows(text: Str, layout: Layout) -> List<Row> {
-  var reader = csv.named_reader(text, ',')
-  reader.rename_columns(name => name.trim().lower_ascii())
-  columns = layout.fields.map(field => column_for(field.name, reader.names))
+fn refuse(row: Row, message: Str) -> never { fail Mistake { line: row.line, message } }
 
-  var rows = List<Row>()
-  while reader.next() {
-    // A spreadsheet saves an empty row as a line of commas.
-    if reader.row.all(cell => cell.is_blank()) { continue }
-    rows.push(Row { line: reader.line, values: columns.map(at => copy reader.row[at].trim()) })
+fn Header.new(row: Row, layout: Layout) -> Header {
+  names = row.cells.map(cell => cell.trim().lower_ascii())
+  var seen = Set<Text>()
+  for name in names {
+    if not name.is_empty() and not seen.add(name) { refuse(row, "two columns have the same name") }
   }
 
-  rows
+  Header { width: names.size, columns: layout.fields.map(field => column_for(field.name, names)) }
 }
 
-fn Row.refuse(self, message: Str) -> never { fail Mistake { line: @line, message } }
+fn Header.tenant(self, row: Row, layout: Layout) -> Tenant {
+  if row.cells.size != @width {
+    refuse(row, "a row has a different number of cells than the header")
+  }
 
-fn Row.tenant(self, layout: Layout) -> Tenant {
+  values = @columns.map(at => copy row.cells[at].trim())
   for at, field in layout.fields {
     is_required = field.name == id_name or field.name == code_name
-    if is_required and @values[at].is_empty() { @refuse("the {field.name} is blank") }
+    if is_required and values[at].is_empty() { refuse(row, "the {field.name} is blank") }
   }
 
-  layout.tenant(@values) catch bad { @refuse("the {bad.name} {bad.misfit}") }
+  layout.tenant(values) catch bad { refuse(row, "the {bad.name} {bad.misfit}") }
 }
 
 // `lines` says where each tenant who's already in the roster came from.
-fn Row.check_is_new(self, tenant: Tenant, roster: Roster, lines: Map<Id, Size>) {
+fn check_is_new(row: Row, tenant: Tenant, roster: Roster, lines: Map<Id, Size>) {
   claim succeeds == not (roster.tenants.has(tenant.id) or roster.holders.has(tenant.code))
 
   if roster.tenants.has(tenant.id) {
-    @refuse("the tenant is the same as on line {lines[tenant.id]}")
+    refuse(row, "the tenant is the same as on line {lines[tenant.id]}")
   }
 
   if roster.holders.get(tenant.code) is some(holder) {
-    @refuse("the code is the same as on line {lines[holder]}")
+    refuse(row, "the code is the same as on line {lines[holder]}")
   }
 }
 
 // Fails with every bad row, so that they can all be mended at once.
-fn collect(rows: [Row], layout: Layout) -> Roster {
+fn collect(rows: [Row], header: Header, layout: Layout) -> Roster {
   // No row is dropped, or replaced by a later one.
   claim if succeeds { result.tenants.size == rows.size }
   claim if succeeds {
     every row in rows {
-      layout.tenant(row.values) returns tenant and result.tenants.get(tenant.id) == tenant
+      header.tenant(row, layout) returns tenant and result.tenants.get(tenant.id) == tenant
     }
   }
 
@@ -68,13 +68,13 @@ fn collect(rows: [Row], layout: Layout) -> Roster {
     invariant roster.tenants.size + mistakes.size == at
     invariant if mistakes.is_empty() {
       every done in rows[..at] {
-        layout.tenant(done.values) returns tenant and roster.tenants.get(tenant.id) == tenant
+        header.tenant(done, layout) returns tenant and roster.tenants.get(tenant.id) == tenant
       }
     }
 
     {
-      tenant = row.tenant(layout)
-      row.check_is_new(tenant, roster, lines)
+      tenant = header.tenant(row, layout)
+      check_is_new(row, tenant, roster, lines)
       lines[tenant.id] = row.line
       roster.put(tenant)
     } catch mistake {
@@ -89,14 +89,11 @@ fn collect(rows: [Row], layout: Layout) -> Roster {
 pub fn parse(text: Str, layout: Layout) -> Roster {
   claim if succeeds { layout.describes_all(result) }
 
-  rows = read_rows(text, layout) catch e {
-    mistake = match e {
-      csv.ParseError(error) => Mistake { line: error.line, message: "{error.kind.message()}" }
-      Mistake(found) => found
-    }
-
-    fail Mistakes { all: [mistake] }
+  rows = sheet.read(text) catch error {
+    fail Mistakes { all: [Mistake { line: error.line, message: "{error.kind.message()}" }] }
   }
 
-  collect(rows, layout)
+  first = rows.first() else Row { line: 1, cells: [] }
+  header = Header(first, layout) catch mistake { fail Mistakes { all: [mistake] } }
+  collect(rows[1..], header, layout)
 }

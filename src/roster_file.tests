@@ -27,6 +27,11 @@ test "reads what a spreadsheet saves" {
     == [" 007 0012 Li, Bo"]
 }
 
+test "rows of blank cells are skipped, even if they're shorter or longer than the header" {
+  blank = each("   ", ",", ",,,,")
+  expect rows_of("{blank}\ntenant,code,name\n{blank}\n7,12,Ann\n{blank}\n") == [" 007 0012 Ann..."]
+}
+
 test "a roster may have no tenants, but it has to have its header" {
   expect rows_of("tenant,code,name\n") == []
   expect complaints("") == ["there's no column named tenant"]
@@ -52,6 +57,14 @@ test "every bad row is reported" {
       "7: the name has a character that isn't printable ASCII",
       "9: the name has 7 characters, but its field has room for 6",
     ]
+}
+
+test "a row of the wrong length doesn't hide the other bad rows" {
+  expect complaints("tenant,code,name\n1,1,x\n{each("2,2", "2,2,x,")}\n3,1,x\n4,12345,x\n") == [
+    "3: a row has a different number of cells than the header",
+    "4: the code is the same as on line 2",
+    "5: the code has 5 characters, but its field has room for 4",
+  ]
 }
 
 test "broken CSV is refused" {
