@@ -1,11 +1,12 @@
 // Reads a roster from CSV, whose first row names the columns.
+import ./field { Field }
 import ./layout { Layout, code_name, id_name }
 import ./mistake { Mistake, Mistakes }
-import ./roster { Id, Roster, Tenant }
+import ./roster { Code, Id, Roster, Tenant }
 import ./sheet { Row }
 
 // `columns` has the position of each of the layout's fields, in their order.
-data Header { width: Size, columns: List<Size> }
+data Header { names: List<Text>, columns: List<Size> }
 
 fn column_for(name: Str, names: [Text]) -> Size {
   names.find(name) else fail Mistake { line: none, message: "there's no column named {name}" }
@@ -20,11 +21,11 @@ fn Header.new(row: Row, layout: Layout) -> Header {
     if not name.is_empty() and not seen.add(name) { refuse(row, "two columns have the same name") }
   }
 
-  Header { width: names.size, columns: layout.fields.map(field => column_for(field.name, names)) }
+  Header { names, columns: layout.fields.map(field => column_for(field.name, names)) }
 }
 
 fn Header.tenant(self, row: Row, layout: Layout) -> Tenant {
-  if row.cells.size != @width {
+  if row.cells.size != @names.size {
     refuse(row, "a row has a different number of cells than the header")
   }
 
@@ -37,53 +38,62 @@ fn Header.tenant(self, row: Row, layout: Layout) -> Tenant {
   layout.tenant(values) catch bad { refuse(row, "the {bad.name} {bad.misfit}") }
 }
 
-// `lines` says where each tenant who's already in the roster came from.
-fn check_is_new(row: Row, tenant: Tenant, roster: Roster, lines: Map<Id, Size>) {
-  claim succeeds == not (roster.tenants.has(tenant.id) or roster.holders.has(tenant.code))
-
-  if roster.tenants.has(tenant.id) {
-    refuse(row, "the tenant is the same as on line {lines[tenant.id]}")
+// Returns none if any row is bad.
+fn collect(rows: [Row], header: Header, layout: Layout) -> Roster? {
+  // No row is dropped, or replaced by a later one.
+  claim if result is some(roster) {
+    roster.tenants.size == rows.size and layout.describes_all(roster) and every row in rows {
+      header.tenant(row, layout) returns tenant and roster.tenants.get(tenant.id) == tenant
+    }
   }
 
-  if roster.holders.get(tenant.code) is some(holder) {
-    refuse(row, "the code is the same as on line {lines[holder]}")
+  var roster = Roster.new()
+  for at, row in rows {
+    invariant layout.describes_all(roster) and roster.tenants.size == at
+    invariant every done in rows[..at] {
+      header.tenant(done, layout) returns tenant and roster.tenants.get(tenant.id) == tenant
+    }
+
+    tenant = header.tenant(row, layout) catch _ { return none }
+    if roster.tenants.has(tenant.id) or roster.holders.has(tenant.code) { return none }
+    roster.put(tenant)
   }
+
+  roster
 }
 
-// Fails with every bad row, so that they can all be mended at once.
-fn collect(rows: [Row], header: Header, layout: Layout) -> Roster {
-  // No row is dropped, or replaced by a later one.
-  claim if succeeds { result.tenants.size == rows.size }
-  claim if succeeds {
-    every row in rows {
-      header.tenant(row, layout) returns tenant and result.tenants.get(tenant.id) == tenant
-    }
-  }
+// The row's id or code as the controller would see it, whatever is wrong with its other values.
+fn Header.key(self, row: Row, field: Field) -> List<u8>? {
+  if row.cells.size != @names.size { return none }
+  value = row.cells[try @names.find(field.name)].trim()
+  if value.is_empty() { return none }
+  field.padded(value) catch _ { none }
+}
 
-  claim if succeeds { layout.describes_all(result) }
+// Returns the line that first had this key, or else remembers this one.
+fn earlier_line(edit first_lines: Map<List<u8>, Size>, key: List<u8>?, line: Size) -> Size? {
+  present = try key
+  if first_lines.get(present) is some(first) { return first }
+  first_lines[present] = line
+  none
+}
 
-  var roster = Roster.new(), lines = Map<Id, Size>(), mistakes = List<Mistake>()
-  for at, row in rows {
-    invariant layout.describes_all(roster)
-    invariant roster.tenants.size + mistakes.size == at
-    invariant if mistakes.is_empty() {
-      every done in rows[..at] {
-        header.tenant(done, layout) returns tenant and roster.tenants.get(tenant.id) == tenant
-      }
-    }
-
+// Lists every bad row, so that they can all be mended at once.
+fn find_mistakes(rows: [Row], header: Header, layout: Layout) -> List<Mistake> {
+  var id_lines = Map<Id, Size>(), code_lines = Map<Code, Size>(), mistakes = List<Mistake>()
+  for row in rows {
+    same_id = earlier_line(edit id_lines, header.key(row, layout.id_field), row.line)
+    same_code = earlier_line(edit code_lines, header.key(row, layout.code_field), row.line)
     {
-      tenant = header.tenant(row, layout)
-      check_is_new(row, tenant, roster, lines)
-      lines[tenant.id] = row.line
-      roster.put(tenant)
+      _ = header.tenant(row, layout)
+      if same_id is some(line) { refuse(row, "the tenant is the same as on line {line}") }
+      if same_code is some(line) { refuse(row, "the code is the same as on line {line}") }
     } catch mistake {
       mistakes.push(mistake)
     }
   }
 
-  if not mistakes.is_empty() { fail Mistakes { all: mistakes } }
-  roster
+  mistakes
 }
 
 pub fn parse(text: Str, layout: Layout) -> Roster {
@@ -96,4 +106,5 @@ pub fn parse(text: Str, layout: Layout) -> Roster {
   first = rows.first() else Row { line: 1, cells: [] }
   header = Header(first, layout) catch mistake { fail Mistakes { all: [mistake] } }
   collect(rows[1..], header, layout)
+    else fail Mistakes { all: find_mistakes(rows[1..], header, layout) }
 }

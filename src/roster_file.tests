@@ -67,6 +67,24 @@ test "a row of the wrong length doesn't hide the other bad rows" {
   ]
 }
 
+test "a duplicate is reported even if its first row is bad in another way" {
+  expect complaints("tenant,code,name\n1,12,Bernard\n2,012,b\n01,34,c\n") == [
+    "2: the name has 7 characters, but its field has room for 6",
+    "3: the code is the same as on line 2",
+    "4: the tenant is the same as on line 2",
+  ]
+
+  expect complaints("tenant,code,name\n1,12,a\n2,12,b\n2,34,c\n5,34,d\n") == [
+    "3: the code is the same as on line 2",
+    "4: the tenant is the same as on line 3",
+    "5: the code is the same as on line 4",
+  ]
+}
+
+test "a blank code isn't a duplicate of one that's all padding" {
+  expect complaints("tenant,code,name\n1,,a\n2,0,b\n") == ["2: the code is blank"]
+}
+
 test "broken CSV is refused" {
   expect complaints("tenant,code,name\n1,2,\"Ann\n") == ["2: a quote isn't closed"]
   expect complaints("tenant,code,name\n1,2\n")
