@@ -14,7 +14,12 @@ fn column_for(name: Str, names: [Text]) -> Size {
 
 fn refuse(row: Row, message: Str) -> never { fail Mistake { line: row.line, message } }
 
+fn check_is_csv(row: Row) {
+  if row.flaw is some(flaw) { refuse(row, "{flaw.message()}") }
+}
+
 fn Header.new(row: Row, layout: Layout) -> Header {
+  check_is_csv(row)
   names = row.cells.map(cell => cell.trim().lower_ascii())
   var seen = Set<Text>()
   for name in names {
@@ -25,6 +30,7 @@ fn Header.new(row: Row, layout: Layout) -> Header {
 }
 
 fn Header.tenant(self, row: Row, layout: Layout) -> Tenant {
+  check_is_csv(row)
   if row.cells.size != @names.size {
     refuse(row, "a row has a different number of cells than the header")
   }
@@ -99,10 +105,7 @@ fn find_mistakes(rows: [Row], header: Header, layout: Layout) -> List<Mistake> {
 pub fn parse(text: Str, layout: Layout) -> Roster {
   claim if succeeds { layout.describes_all(result) }
 
-  rows = sheet.read(text) catch error {
-    fail Mistakes { all: [Mistake { line: error.line, message: "{error.kind.message()}" }] }
-  }
-
+  rows = sheet.read(text)
   first = rows.first() else Row { line: 1, cells: [] }
   header = Header(first, layout) catch mistake { fail Mistakes { all: [mistake] } }
   collect(rows[1..], header, layout)

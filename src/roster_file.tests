@@ -67,6 +67,16 @@ test "a row of the wrong length doesn't hide the other bad rows" {
   ]
 }
 
+test "a stray quote doesn't hide the other bad rows" {
+  expect complaints("tenant,code,name\n1,1,x\n2,1,x\n3,3,\"Al\n4,12345,x\n5,5,\"B, o\"\n6,5,x\n")
+    == [
+      "3: the code is the same as on line 2",
+      "4: there's text after a cell's closing quote",
+      "5: the code has 5 characters, but its field has room for 4",
+      "7: the code is the same as on line 6",
+    ]
+}
+
 test "a duplicate is reported even if its first row is bad in another way" {
   expect complaints("tenant,code,name\n1,12,Bernard\n2,012,b\n01,34,c\n") == [
     "2: the name has 7 characters, but its field has room for 6",
@@ -89,5 +99,6 @@ test "broken CSV is refused" {
   expect complaints("tenant,code,name\n1,2,\"Ann\n") == ["2: a quote isn't closed"]
   expect complaints("tenant,code,name\n1,2\n")
     == ["2: a row has a different number of cells than the header"]
+  expect complaints("tenant,\"code,name\n1,2,Ann\n") == ["1: a quote isn't closed"]
   expect complaints("tenant,code,name,Code\n") == ["1: two columns have the same name"]
 }
