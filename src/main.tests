@@ -77,6 +77,15 @@ test "an accent in an older encoding matters only in a column that's used" with 
   })
 }
 
+test "headings in an older encoding aren't mistaken for each other" with scenarios {
+  headings: [u8] = [0xc8, 0xec, 0xff, ',', 0xc4, 0xee, 0xec]  // Two words in Windows-1251.
+  with_tool(() => {
+    write_file("new.csv", concat(["tenant,code,name,", headings, "\n1,11,Ann,a,b\n"]))
+    expect run_command(command).exit_code == 0
+    expect read_file("out") == "D002 0022 Bo....\nD003 0033 Cy....\nD004 0044 Di....\n"
+  })
+}
+
 test "a bad layout stops the run" with scenarios {
   with_tool(() => {
     write_file("layout", layout_text.replace("2-4", "2-6"))

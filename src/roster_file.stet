@@ -8,10 +8,6 @@ import ./sheet { Row }
 // `columns` has the position of each of the layout's fields, in their order.
 data Header { names: List<Text>, columns: List<Size> }
 
-fn column_for(name: Str, names: [Text]) -> Size {
-  names.find(name) else fail Mistake { line: none, message: "there's no column named {name}" }
-}
-
 fn refuse(row: Row, message: Str) -> never { fail Mistake { line: row.line, message } }
 
 fn check_is_csv(row: Row) {
@@ -21,12 +17,15 @@ fn check_is_csv(row: Row) {
 fn Header.new(row: Row, layout: Layout) -> Header {
   check_is_csv(row)
   names = row.cells.map(cell => cell.trim().lower_ascii())
-  var seen = Set<Text>()
-  for name in names {
-    if not name.is_empty() and not seen.add(name) { refuse(row, "two columns have the same name") }
+  var columns = List<Size>()
+  for field in layout.fields {
+    at = names.find(field.name)
+      else fail Mistake { line: none, message: "there's no column named {field.name}" }
+    if names[at + 1..].has(field.name) { refuse(row, "two columns have the same name") }
+    columns.push(at)
   }
 
-  Header { names, columns: layout.fields.map(field => column_for(field.name, names)) }
+  Header { names, columns }
 }
 
 fn Header.tenant(self, row: Row, layout: Layout) -> Tenant {

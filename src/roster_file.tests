@@ -22,6 +22,10 @@ test "columns are found by name, and those that the layout doesn't use are ignor
     == [" 007 0012 Ann...", " 100 9876 ......"]
 }
 
+test "columns that aren't used may share a name" {
+  expect rows_of("tenant,phone,code,Phone,name,,\n7,555,12,556,Ann,,\n") == [" 007 0012 Ann..."]
+}
+
 test "reads what a spreadsheet saves" {
   expect rows_of("\u{feff}tenant,code,name\r\n 7 , 12,\"Li, Bo\"\r\n,,\r\n\r\n")
     == [" 007 0012 Li, Bo"]
