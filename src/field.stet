@@ -26,14 +26,17 @@ pub spec fn Field.can_hold(self, value: [u8]) -> Bool {
   value.size <= @end - @start and every byte in value { 32 <= byte <= 126 }
 }
 
-// The cell is as wide as the field, with the whole value at one side and padding in the rest.
+// The whole value at one side, and padding in the rest of the field.
+pub spec fn Field.cell_for(self, value: [u8]) -> [u8] {
+  padding = repeated_byte(@pad, max(@end - @start - value.size, 0))
+  match @alignment {
+    :left => value + padding
+    :right => padding + value
+  }
+}
+
 pub spec fn Field.is_cell_for(self, cell: [u8], value: [u8]) -> Bool {
-  spare = @end - @start - value.size
-  spare >= 0
-    and cell == match @alignment {
-      :left => value + repeated_byte(@pad, spare)
-      :right => repeated_byte(@pad, spare) + value
-    }
+  value.size <= @end - @start and cell == @cell_for(value)
 }
 
 pub fn Field.padded(self, value: [u8]) -> List<u8> {

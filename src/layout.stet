@@ -37,6 +37,7 @@ pub type Layout {
 }
   claim @fields.has(@id_field) and @id_field.name == id_name
   claim @fields.has(@code_field) and @code_field.name == code_name
+  claim have_own_names(@fields) and @action_field.name == action_name
   claim are_apart(@fields, @length) and @action_field.end <= @length
   claim every field in @fields { is_apart(field, @action_field) }
   claim every action: Action { @markers.of(action).size == @action_field.width() }
@@ -51,6 +52,34 @@ pub spec fn are_apart(fields: [Field], length: Int) -> Bool {
   every at, field in fields {
     field.end <= length and every earlier in 0..at { is_apart(fields[earlier], field) }
   }
+}
+
+pub spec fn have_own_names(fields: [Field]) -> Bool {
+  every at, field in fields {
+    every earlier in 0..at { fields[earlier].name != field.name }
+  }
+}
+
+pub spec fn can_mark(field: Field, markers: Markers) -> Bool {
+  field.can_hold(markers.add)
+    and field.can_hold(markers.change)
+    and field.can_hold(markers.remove)
+    and field.cell_for(markers.add) != field.cell_for(markers.change)
+    and field.cell_for(markers.add) != field.cell_for(markers.remove)
+    and field.cell_for(markers.change) != field.cell_for(markers.remove)
+}
+
+pub spec fn is_sound(length: Int, markers: Markers, all_fields: [Field]) -> Bool {
+  are_apart(all_fields, length)
+    and have_own_names(all_fields)
+    and (any field in all_fields { field.name == id_name })
+    and (any field in all_fields { field.name == code_name })
+    and (any field in all_fields { field.name == action_name and can_mark(field, markers) })
+}
+
+// The layout has exactly these fields.
+pub spec fn Layout.has_fields(self, all_fields: [Field]) -> Bool {
+  all_fields.has(@action_field) and @fields == all_fields.filter(field => field.name != action_name)
 }
 
 pub type Flaw =
@@ -75,7 +104,7 @@ Flaw is Shown {
 }
 
 fn check_positions(fields: [Field], length: Size) {
-  claim if succeeds { are_apart(fields, length) }
+  claim succeeds == (are_apart(fields, length) and have_own_names(fields))
 
   for at, field in fields {
     if field.end > length { fail Flaw.past_end(field.name, length) }
@@ -100,6 +129,11 @@ pub fn Layout.new(
   markers: Markers,
   all_fields: [Field],
 ) -> Layout {
+  claim succeeds == is_sound(length, markers, all_fields)
+  claim if succeeds {
+    result.length == length and result.line_ending == line_ending and result.has_fields(all_fields)
+  }
+
   claim if succeeds {
     result.action_field.is_cell_for(result.markers.add, markers.add)
       and result.action_field.is_cell_for(result.markers.change, markers.change)
