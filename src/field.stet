@@ -4,7 +4,7 @@ pub type Alignment = left | right
 
 // The field takes the bytes from `start` up to but not including `end`, counted from 0.
 pub data Field { name: Text, start: Size, end: Size, alignment: Alignment, pad: u8 }
-  where start < end
+  where start < end and 32 <= pad <= 126
 
 // Why a value can't go in a field. It leaves the value out, since that may be a keypad code.
 pub type Misfit = unprintable | too_wide(size: Size, width: Size)
@@ -22,8 +22,12 @@ pub fn Field.width(self) -> Size { @end - @start }
 
 pub fn Field.overlaps(self, other: Field) -> Bool { @start < other.end and other.start < @end }
 
+pub spec fn is_printable(bytes: [u8]) -> Bool {
+  every byte in bytes { 32 <= byte <= 126 }
+}
+
 pub spec fn Field.can_hold(self, value: [u8]) -> Bool {
-  value.size <= @end - @start and every byte in value { 32 <= byte <= 126 }
+  value.size <= @end - @start and is_printable(value)
 }
 
 // The whole value at one side, and padding in the rest of the field.
@@ -41,7 +45,9 @@ pub spec fn Field.is_cell_for(self, cell: [u8], value: [u8]) -> Bool {
 
 pub fn Field.padded(self, value: [u8]) -> List<u8> {
   claim succeeds == @can_hold(value)
-  claim if succeeds { result.size == @width() and @is_cell_for(result, value) }
+  claim if succeeds {
+    result.size == @width() and @is_cell_for(result, value) and is_printable(result)
+  }
 
   if not value.all(byte => byte is ' '..='~') { fail Misfit.unprintable }
   if value.size > @width() { fail Misfit.too_wide(value.size, @width()) }

@@ -1,6 +1,6 @@
 // The shape of the controller's records. A Layout can only be made if it's sound.
 import ./controller { Action }
-import ./field { Field, Misfit }
+import ./field { Field, Misfit, is_printable }
 import ./roster { Roster, Tenant }
 
 // The fields that every layout has. Any other is copied from the roster's column of that name.
@@ -41,6 +41,7 @@ pub type Layout {
   claim are_apart(@fields, @length) and @action_field.end <= @length
   claim every field in @fields { is_apart(field, @action_field) }
   claim every action: Action { @markers.of(action).size == @action_field.width() }
+  claim every action: Action { is_printable(@markers.of(action)) }
   claim @markers.add != @markers.change and @markers.add != @markers.remove
   claim @markers.change != @markers.remove
 
@@ -162,11 +163,18 @@ pub fn Layout.new(
   }
 }
 
-// The tenant's id and code are the ones that the controller will find in their row.
+pub spec fn is_in_any(column: Int, fields: [Field]) -> Bool {
+  any field in fields { field.start <= column < field.end }
+}
+
+// The tenant's id and code are the ones that the controller will find in their row, which has only
+// spaces outside its fields.
 pub spec fn Layout.describes(self, tenant: Tenant) -> Bool {
   tenant.row.size == @length
     and tenant.id == tenant.row[@id_field.start..@id_field.end]
     and tenant.code == tenant.row[@code_field.start..@code_field.end]
+    and is_printable(tenant.row)
+    and every column, byte in tenant.row { byte == ' ' or is_in_any(column, @fields) }
 }
 
 pub spec fn Layout.describes_all(self, roster: Roster) -> Bool {

@@ -1,6 +1,7 @@
 // Turns two rosters into the bytes that the controller reads.
 import ./controller { Action, Update, is_right_plan }
-import ./layout { Layout }
+import ./field { is_printable }
+import ./layout { Layout, is_in_any }
 import ./plan
 import ./roster { Roster }
 
@@ -15,7 +16,8 @@ pub spec fn marker_for(action: Action, layout: Layout) -> [u8] {
   }
 }
 
-// The controller finds the update's marker, tenant, code and other values in their columns.
+// The controller finds the update's marker, tenant, code and other values in their columns, and
+// spaces in the rest. Nothing before the ending can pass for one, and so split the record.
 pub spec fn is_record_of(record: [u8], update: Update, layout: Layout) -> Bool {
   layout.describes(update.tenant)
     and record.size == layout.length + layout.line_ending.text.size
@@ -26,6 +28,12 @@ pub spec fn is_record_of(record: [u8], update: Update, layout: Layout) -> Bool {
     and record[layout.code_field.start..layout.code_field.end] == update.tenant.code
     and every field in layout.fields {
       record[field.start..field.end] == update.tenant.row[field.start..field.end]
+    }
+    and is_printable(record[..layout.length])
+    and every column in 0..layout.length {
+      record[column] == ' '
+        or is_in_any(column, layout.fields)
+        or layout.action_field.start <= column < layout.action_field.end
     }
 }
 
