@@ -3,10 +3,21 @@ import ./field { Field }
 import ./layout { Layout, code_name, id_name }
 import ./mistake { Mistake, Mistakes }
 import ./roster { Code, Id, Roster, Tenant }
+import ./roster_rules {
+  has_columns, has_good_values, is_good_row, is_roster_in, is_tenant_in, is_valid_roster, key_in,
+  names_in,
+}
 import ./sheet { Row }
 
 // `columns` has the position of each of the layout's fields, in their order.
 data Header { names: List<Text>, columns: List<Size> }
+
+spec fn Header.bytes(self) -> List<List<u8>> { @names.map(name => name.bytes) }
+
+spec fn Header.is_for(self, layout: Layout) -> Bool {
+  @columns.size == layout.fields.size
+    and every at, field in layout.fields { @bytes().find(field.name.bytes) == @columns[at] }
+}
 
 fn refuse(row: Row, message: Str) -> never { fail Mistake { line: row.line, message } }
 
@@ -15,6 +26,11 @@ fn check_is_csv(row: Row) {
 }
 
 fn Header.new(row: Row, layout: Layout) -> Header {
+  claim succeeds == (row.flaw is none and has_columns(names_in(row.bytes()), layout))
+  claim if succeeds {
+    result.bytes() == names_in(row.bytes()) and result.is_for(layout)
+  }
+
   check_is_csv(row)
   names = row.cells.map(cell => cell.trim().lower_ascii())
   var columns = List<Size>()
@@ -29,6 +45,14 @@ fn Header.new(row: Row, layout: Layout) -> Header {
 }
 
 fn Header.tenant(self, row: Row, layout: Layout) -> Tenant {
+  proved require @is_for(layout)
+  claim succeeds == (row.flaw is none and has_good_values(row.bytes(), @bytes(), layout))
+  claim if succeeds { is_tenant_in(result, row.bytes(), @bytes(), layout) }
+  claim if succeeds {
+    key_in(row.bytes(), @bytes(), layout.id_field) == result.id
+      and key_in(row.bytes(), @bytes(), layout.code_field) == result.code
+  }
+
   check_is_csv(row)
   if row.cells.size != @names.size {
     refuse(row, "a row has a different number of cells than the header")
@@ -45,18 +69,29 @@ fn Header.tenant(self, row: Row, layout: Layout) -> Tenant {
 
 // Returns none if any row is bad.
 fn collect(rows: [Row], header: Header, layout: Layout) -> Roster? {
-  // No row is dropped, or replaced by a later one.
+  proved require header.is_for(layout)
+  spec cells = rows.map(row => row.bytes())
+  claim (result is not none) == every at, row in rows {
+    row.flaw is none and is_good_row(cells, at, header.bytes(), layout)
+  }
+
   claim if result is some(roster) {
-    roster.tenants.size == rows.size and layout.describes_all(roster) and every row in rows {
-      header.tenant(row, layout) returns tenant and roster.tenants.get(tenant.id) == tenant
+    roster.tenants.size == rows.size and every at, tenant in roster.tenants.values() {
+      is_tenant_in(tenant, cells[at], header.bytes(), layout)
     }
   }
 
   var roster = Roster.new()
   for at, row in rows {
-    invariant layout.describes_all(roster) and roster.tenants.size == at
-    invariant every done in rows[..at] {
-      header.tenant(done, layout) returns tenant and roster.tenants.get(tenant.id) == tenant
+    invariant roster.tenants.size == at
+    invariant every done, tenant in roster.tenants.values() {
+      is_tenant_in(tenant, cells[done], header.bytes(), layout)
+        and key_in(cells[done], header.bytes(), layout.id_field) == tenant.id
+        and key_in(cells[done], header.bytes(), layout.code_field) == tenant.code
+    }
+
+    invariant every done in 0..at {
+      rows[done].flaw is none and is_good_row(cells, done, header.bytes(), layout)
     }
 
     tenant = header.tenant(row, layout) catch _ { return none }
@@ -85,6 +120,8 @@ fn earlier_line(edit first_lines: Map<List<u8>, Size>, key: List<u8>?, line: Siz
 
 // Lists every bad row, so that they can all be mended at once.
 fn find_mistakes(rows: [Row], header: Header, layout: Layout) -> List<Mistake> {
+  proved require header.is_for(layout)
+
   var id_lines = Map<Id, Size>(), code_lines = Map<Code, Size>(), mistakes = List<Mistake>()
   for row in rows {
     same_id = earlier_line(edit id_lines, header.key(row, layout.id_field), row.line)
@@ -102,7 +139,10 @@ fn find_mistakes(rows: [Row], header: Header, layout: Layout) -> List<Mistake> {
 }
 
 pub fn parse(text: Str, layout: Layout) -> Roster {
-  claim if succeeds { layout.describes_all(result) }
+  claim succeeds == is_valid_roster(text, layout)
+  claim if succeeds {
+    is_roster_in(result, text, layout) and layout.describes_all(result)
+  }
 
   rows = sheet.read(text)
   first = rows.first() else Row { line: 1, cells: [] }

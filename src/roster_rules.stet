@@ -1,0 +1,87 @@
+// What a roster file says, and what makes one valid. The claims of roster_file.stet are written in
+// these terms, which use none of its code. A row is the bytes of its cells.
+import ./field { Field }
+import ./layout { Layout }
+import ./roster { Roster, Tenant }
+import ./sheet { filled_rows, is_csv }
+
+pub spec fn names_in(header: [List<u8>]) -> List<List<u8>> {
+  header.map(heading => heading.trim().lower_ascii())
+}
+
+// Each of the layout's fields has exactly one column.
+pub spec fn has_columns(names: [List<u8>], layout: Layout) -> Bool {
+  every field in layout.fields {
+    names.find(field.name.bytes) is some(at) and not names[at + 1..].has(field.name.bytes)
+  }
+}
+
+pub spec fn value_in(row: [List<u8>], names: [List<u8>], field: Field) -> [u8] {
+  at = names.find(field.name.bytes) else return []
+  if at < row.size { row[at].trim() } else { [] }
+}
+
+pub spec fn has_good_values(row: [List<u8>], names: [List<u8>], layout: Layout) -> Bool {
+  row.size == names.size
+    and value_in(row, names, layout.id_field).size > 0
+    and value_in(row, names, layout.code_field).size > 0
+    and every field in layout.fields { field.can_hold(value_in(row, names, field)) }
+}
+
+// The row's id or code as the controller would see it, or none if it has no usable one.
+pub spec fn key_in(row: [List<u8>], names: [List<u8>], field: Field) -> List<u8>? {
+  value = value_in(row, names, field)
+  if row.size == names.size and value.size > 0 and field.can_hold(value) {
+    field.cell_for(value)
+  } else {
+    none
+  }
+}
+
+pub spec fn is_repeat(rows: [List<List<u8>>], at: Int, names: [List<u8>], field: Field) -> Bool {
+  0 <= at < rows.size
+    and key_in(rows[at], names, field) is some(key)
+    and any earlier in 0..at { key_in(rows[earlier], names, field) == key }
+}
+
+// `rows` are those below the header.
+pub spec fn is_good_row(
+  rows: [List<List<u8>>],
+  at: Int,
+  names: [List<u8>],
+  layout: Layout,
+) -> Bool {
+  0 <= at < rows.size
+    and has_good_values(rows[at], names, layout)
+    and not is_repeat(rows, at, names, layout.id_field)
+    and not is_repeat(rows, at, names, layout.code_field)
+}
+
+pub spec fn is_valid_roster(text: [u8], layout: Layout) -> Bool {
+  rows = filled_rows(text)
+  header = rows.first() else return false
+  names = names_in(header)
+  is_csv(text)
+    and has_columns(names, layout)
+    and every at in 0..rows.size - 1 { is_good_row(rows[1..], at, names, layout) }
+}
+
+// Each field of the tenant's entry has the row's value from the column of that name.
+pub spec fn is_tenant_in(
+  tenant: Tenant,
+  row: [List<u8>],
+  names: [List<u8>],
+  layout: Layout,
+) -> Bool {
+  layout.describes(tenant) and every field in layout.fields {
+    field.is_cell_for(tenant.row[field.start..field.end], value_in(row, names, field))
+  }
+}
+
+// The roster has one tenant for each row below the header, in their order, and nobody else.
+pub spec fn is_roster_in(roster: Roster, text: [u8], layout: Layout) -> Bool {
+  rows = filled_rows(text)
+  roster.tenants.size == rows.size - 1 and every at, tenant in roster.tenants.values() {
+    is_tenant_in(tenant, rows[at + 1], names_in(rows[0]), layout)
+  }
+}
