@@ -4,8 +4,8 @@ import ./layout { Layout, code_name, id_name }
 import ./mistake { Mistake, Mistakes }
 import ./roster { Code, Id, Roster, Tenant }
 import ./roster_rules {
-  has_columns, has_good_values, is_good_row, is_roster_in, is_tenant_in, is_valid_roster, key_in,
-  names_in,
+  bad_lines, has_columns, has_good_values, is_good_row, is_roster_in, is_tenant_in, is_valid_roster,
+  key_in, names_in,
 }
 import ./sheet { Row }
 
@@ -104,6 +104,8 @@ fn collect(rows: [Row], header: Header, layout: Layout) -> Roster? {
 
 // The row's id or code as the controller would see it, whatever is wrong with its other values.
 fn Header.key(self, row: Row, field: Field) -> List<u8>? {
+  claim result == key_in(row.bytes(), @bytes(), field)
+
   if row.cells.size != @names.size { return none }
   value = row.cells[try @names.find(field.name)].trim()
   if value.is_empty() { return none }
@@ -121,9 +123,23 @@ fn earlier_line(edit first_lines: Map<List<u8>, Size>, key: List<u8>?, line: Siz
 // Lists every bad row, so that they can all be mended at once.
 fn find_mistakes(rows: [Row], header: Header, layout: Layout) -> List<Mistake> {
   proved require header.is_for(layout)
+  claim result.map(mistake => mistake.line) == bad_lines(rows, rows.size, header.bytes(), layout)
 
   var id_lines = Map<Id, Size>(), code_lines = Map<Code, Size>(), mistakes = List<Mistake>()
-  for row in rows {
+  spec cells = rows.map(row => row.bytes())
+  for at, row in rows {
+    invariant mistakes.map(mistake => mistake.line) == bad_lines(rows, at, header.bytes(), layout)
+    invariant every id: Id {
+      id_lines.has(id)
+        == any done in 0..at { key_in(cells[done], header.bytes(), layout.id_field) == id }
+    }
+
+    invariant every code: Code {
+      code_lines.has(code) == any done in 0..at {
+        key_in(cells[done], header.bytes(), layout.code_field) == code
+      }
+    }
+
     same_id = earlier_line(edit id_lines, header.key(row, layout.id_field), row.line)
     same_code = earlier_line(edit code_lines, header.key(row, layout.code_field), row.line)
     {
@@ -142,6 +158,17 @@ pub fn parse(text: Str, layout: Layout) -> Roster {
   claim succeeds == is_valid_roster(text, layout)
   claim if succeeds {
     is_roster_in(result, text, layout) and layout.describes_all(result)
+  }
+
+  // Once there's a good header, the mistakes are those of the bad rows: one for each, in order.
+  claim if fails Mistakes(found) and sheet.read(text) returns rows {
+    not found.all.is_empty()
+      and if rows.first() is some(first)
+          and first.flaw is none
+          and has_columns(names_in(first.bytes()), layout) {
+            found.all.map(mistake => mistake.line)
+              == bad_lines(rows[1..], rows.size - 1, names_in(first.bytes()), layout)
+          }
   }
 
   rows = sheet.read(text)

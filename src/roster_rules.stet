@@ -3,7 +3,7 @@
 import ./field { Field }
 import ./layout { Layout }
 import ./roster { Roster, Tenant }
-import ./sheet { filled_rows, is_csv }
+import ./sheet { Row, filled_rows, is_csv }
 
 pub spec fn names_in(header: [List<u8>]) -> List<List<u8>> {
   header.map(heading => heading.trim().lower_ascii())
@@ -55,6 +55,18 @@ pub spec fn is_good_row(
     and has_good_values(rows[at], names, layout)
     and not is_repeat(rows, at, names, layout.id_field)
     and not is_repeat(rows, at, names, layout.code_field)
+}
+
+// The lines of the bad rows, among the first `count` below the header.
+pub spec fn bad_lines(rows: [Row], count: Int, names: [List<u8>], layout: Layout) -> List<Int?> {
+  decreases count
+
+  if count <= 0 or count > rows.size { return [] }
+  earlier = bad_lines(rows, count - 1, names, layout)
+  last = rows[count - 1]
+  is_good =
+    last.flaw is none and is_good_row(rows.map(row => row.bytes()), count - 1, names, layout)
+  if is_good { earlier } else { earlier + [some(last.line)] }
 }
 
 pub spec fn is_valid_roster(text: [u8], layout: Layout) -> Bool {
