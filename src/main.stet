@@ -7,6 +7,7 @@ import ./layout_file
 import ./mistake { Mistake }
 import ./roster { Roster }
 import ./roster_file
+import ./roster_rules { is_roster_in, is_valid_roster }
 import ./summary
 import ./update_file
 
@@ -27,9 +28,43 @@ Options is cli.Cli {
 
 type Failure = refused(name: Text, mistakes: List<Mistake>) | unusable(Text) | unwritten(Text)
 
-// All that's ever written is the finished update file, once.
-claim before save(_, bytes) {
-  not save called and any update_file.between(_, _, _) returned file { bytes == file.bytes }
+spec fn is_layout_from(layout: Layout, file: cli.File) -> Bool {
+  any io.read(path, _) returned bytes {
+    path == file.path() and any layout_file.parse(text) returned parsed {
+      text == bytes.utf8_lossy() and identical(parsed, layout)
+    }
+  }
+}
+
+spec fn is_roster_from(roster: Roster, file: cli.File, layout: Layout) -> Bool {
+  any io.read(path, _) returned bytes {
+    path == file.path()
+      and is_valid_roster(bytes.utf8_lossy(), layout)
+      and is_roster_in(roster, bytes.utf8_lossy(), layout)
+  }
+}
+
+spec fn is_known_to_differ(input: cli.File, out: Path) -> Bool {
+  any io.is_same_file(first, second) returned is_same {
+    first == input.path() and second == out and not is_same
+  }
+}
+
+// All that's ever written is the finished update file, once. It leads from the roster in OLD to the
+// one in NEW, has the layout in LAYOUT, and goes to --out, which is none of those three.
+claim before save(out, bytes) {
+  not save called and any cli.read<Options>(_, _, _, _, _) returned options {
+    out == options.out.path()
+      and is_known_to_differ(options.old_roster, out)
+      and is_known_to_differ(options.new_roster, out)
+      and is_known_to_differ(options.layout, out)
+      and any update_file.between(before, after, layout) returned file {
+        bytes == file.bytes
+          and is_layout_from(layout, options.layout)
+          and is_roster_from(before, options.old_roster, layout)
+          and is_roster_from(after, options.new_roster, layout)
+      }
+  }
 }
 
 claim never uses files except [files.read, save]
@@ -69,7 +104,10 @@ fn check_out_is_not_an_input(options: Options) {
 
 // This replaces the file in one step, since half of one could leave a tenant locked out.
 fn save(out: Path, bytes: [u8]) {
-  claim before io.save(_, written, _) { written == bytes and not io.save called }
+  claim before io.save(path, written, is_durable) {
+    path == out and written == bytes and is_durable and not io.save called
+  }
+
   claim if succeeds { io.save returned _ }
   claim never uses files except [io.save]
 
@@ -112,6 +150,11 @@ fn report(failure: Failure) -> u8 {
 }
 
 fn main() -> u8 {
+  // Given a valid command line, the exit code says what became of the file.
+  claim if cli.read<Options> returned _ {
+    (result == 0) == save returned _ and (result == 1 or result == 2) == not save called
+  }
+
   options = cli.read<Options>(program) catch e { return cli.report(e) }
   run(options) catch failure { return report(failure) }
   0
