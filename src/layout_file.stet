@@ -2,6 +2,7 @@
 import ./controller { Action }
 import ./field { Alignment, Field }
 import ./layout { Layout, LineEnding, Markers }
+import ./layout_rules { is_ignored, is_layout_in, is_line_for, spelled }
 import ./mistake { Mistake }
 
 // What the lines so far have said. A setting has no default, since a wrong guess would go unnoticed
@@ -11,6 +12,20 @@ type Draft {
   line_ending: LineEnding? = none,
   markers: Map<Action, Text> = Map(),
   fields: List<Field> = [],
+}
+
+// The draft holds what a line with these words says.
+spec fn Draft.has_read(self, words: [List<u8>]) -> Bool {
+  match words {
+    ["length", number] => @length is some(length) and number.parse_digits(10) == length
+    ["ending", name] => @line_ending is some(ending) and ending.name.bytes == name
+    ["marker", "add", marker] => @markers.get(:add) is some(text) and text.bytes == spelled(marker)
+    ["marker", "change", marker] =>
+      @markers.get(:change) is some(text) and text.bytes == spelled(marker)
+    ["marker", "remove", marker] =>
+      @markers.get(:remove) is some(text) and text.bytes == spelled(marker)
+    else => any field in @fields { is_line_for(words, field) }
+  }
 }
 
 type BadLine { message: Text }
@@ -45,6 +60,17 @@ fn parse_field(name: Str, columns: Str, side: Str, padding: Str) -> Field {
 }
 
 fn Draft.read_line(edit self, line: Str) {
+  claim if succeeds { @has_read(line.word_list()) }
+  claim every words: List<List<u8>> {
+    if succeeds and (old self).has_read(words) { @has_read(words) }
+  }
+
+  claim if succeeds {
+    every field in @fields {
+      (old @fields).has(field) or is_line_for(line.word_list(), field)
+    }
+  }
+
   match line.words().list() {
     ["length", number] => {
       if @length is not none { refuse("the length is given twice") }
@@ -90,8 +116,18 @@ fn Draft.finish(self) -> Layout {
 }
 
 pub fn parse(text: Str) -> Layout {
+  claim if succeeds { is_layout_in(result, text.lines()) }
+
   var draft = Draft {}
-  for index, line in text.lines() {
+  lines = text.lines()
+  for index, line in lines {
+    invariant every done in lines[..index] { is_ignored(done) or draft.has_read(done.word_list()) }
+    invariant every field in draft.fields {
+      any done in lines[..index] {
+        not is_ignored(done) and is_line_for(done.word_list(), field)
+      }
+    }
+
     if line.is_blank() or line.trim().starts_with("#") { continue }
     draft.read_line(line) catch bad { fail Mistake { line: index + 1, message: bad.message } }
   }

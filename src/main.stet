@@ -4,6 +4,7 @@ import io
 import system
 import ./layout { Layout }
 import ./layout_file
+import ./layout_rules { is_layout_in }
 import ./mistake { Mistake }
 import ./roster { Roster }
 import ./roster_file
@@ -30,9 +31,7 @@ type Failure = refused(name: Text, mistakes: List<Mistake>) | unusable(Text) | u
 
 spec fn is_layout_from(layout: Layout, file: cli.File) -> Bool {
   any io.read(path, _) returned bytes {
-    path == file.path() and any layout_file.parse(text) returned parsed {
-      text == bytes.utf8_lossy() and identical(parsed, layout)
-    }
+    path == file.path() and is_layout_in(layout, bytes.utf8_lossy().lines())
   }
 }
 
