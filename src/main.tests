@@ -1,7 +1,9 @@
 // These tests run the real main on a simulated machine.
+import random
 import server/scenarios {
   CommandResult, check_all_or_nothing, check_concurrent, read_file, run_command, write_file,
 }
+import ./model
 import ./samples { layout_text }
 
 const old_text = "tenant,code,name\n1,11,Ann\n2,22,Bo\n3,33,Cy\n4,44,Di\n"
@@ -116,6 +118,29 @@ test "files that can't be read or written, and a wrong command line" with scenar
     expect run_command("old.csv new.csv layout").exit_code == 2
     expect run_command("--help").stdout.contains("usage")
     expect read_file("out") is none
+  })
+}
+
+// The messages are compared whole, so this also shows that none of them has a code.
+test "random layouts and rosters give what a plain model expects" (seed: u64) with scenarios {
+  var rng = random.new(seed)
+  format = model.random_format(edit rng)
+  before = model.random_roster(edit rng, format)
+  after = model.random_roster(edit rng, format)
+  with_tool(() => {
+    write_file("layout", format.text())
+    write_file("old.csv", before.text)
+    write_file("new.csv", after.text)
+    result = run_command(command)
+    for (name, file) in [("old.csv", before), ("new.csv", after)] {
+      if file.complaints.is_empty() { continue }
+      expect result == refusal(file.complaints.map(each => "{name}:{each}").join("\ngate-update: "))
+      expect read_file("out") is none
+      return
+    }
+
+    updates = read_file("out") else panic("nothing was written: {result.stderr}")
+    expect result == CommandResult { stderr: format.play(updates, before, after) }
   })
 }
 
