@@ -66,7 +66,9 @@ fn check_against_model(before: [Text], after: [Text]) {
     if record[0] != '-' {
       gate.push(word)
     } else if word_for(after, word[0]) is not none {
-      expect not circle_through(word[0], before, after).is_empty()
+      // It's the member of a circle who comes first in the new roster.
+      circle = circle_through(word[0], before, after)
+      expect after.first_where(entry => circle.has(entry[0])) == word_for(after, word[0])
       locked_out.push(word[0])
     }
 
@@ -75,6 +77,17 @@ fn check_against_model(before: [Text], after: [Text]) {
   }
 
   expect gate.sorted() == after.sorted()
+
+  // Those who left go first, then chains, and circles come last.
+  expect records
+    .map(record => if word_for(after, record[1]) is none {
+      0
+    } else if circle_through(record[1], before, after).is_empty() {
+      1
+    } else {
+      2
+    })
+    .is_sorted()
 
   // No file could be shorter: one record for each difference, and one more for each circle.
   leavers = before.count(word => word_for(after, word[0]) is none)
