@@ -54,6 +54,23 @@ def check(old, new):
     return len(updates) // RECORD_LENGTH
 
 
+def check_refused(rows, bad_lines):
+    """Checks that exactly these lines are reported, and that the earlier file is left alone."""
+    with open("bad.csv", "w") as file:
+        file.write("unit,tenant,code\n")
+        file.writelines(f"{row}\n" for row in rows)
+    with open("updates", "w") as file:
+        file.write("earlier")
+    command = [os.environ["PROGRAM"], "old.csv", "bad.csv", "layout", "--out", "updates"]
+    result = subprocess.run(command, capture_output=True, text=True, timeout=60)
+    assert result.returncode == 1
+    *messages, last = result.stderr.splitlines()
+    assert last == "gate-update: nothing was written"
+    assert [int(message.split(":")[2]) for message in messages] == list(bad_lines)
+    with open("updates") as file:
+        assert file.read() == "earlier"
+
+
 def yard(code_for):
     return {f"T{n}": (code_for(n), f"U{n}") for n in range(TENANTS)}
 
@@ -73,3 +90,7 @@ assert check(start, yard(lambda n: (n + 1) % TENANTS)) == TENANTS + 1, "one long
 assert check(start, yard(lambda n: n ^ 1)) == TENANTS * 3 // 2, "everyone swaps"
 rng = random.Random(1)
 check(random_yard(rng), random_yard(rng))
+
+# Reading starts again after each stray quote, which mustn't make it slow.
+check_refused((f'"U,T{n},{n}' for n in range(TENANTS)), range(2, TENANTS + 2))
+check_refused((f"U,T{n},{n // 2}" for n in range(TENANTS)), range(3, TENANTS + 2, 2))
