@@ -8,6 +8,10 @@
   wrong guess would shift the fields after it. So a value such as José stops the run.
 - **What if the old roster already has a duplicated code, or a value that's too wide?** We stop, as
   for the new one, since we can't know what the controller holds.
+- **Should a run that removes many tenants need confirming?** A new roster can lose rows and still
+  be valid CSV: it may be cut off between two rows, or two stray quotes in an unused column, such as
+  ditto marks, may turn the rows between them into one cell. We take the file at its word, so those
+  tenants are removed, and only the summary's count of removes shows it.
 
 ## Rules that must always hold
 1. After every single record, no code belongs to two tenants.
@@ -27,11 +31,15 @@
   circle who's first in the new roster is the one who's removed and added back.
 - Equal rosters give an empty file. A roster with only its header is valid, and as the new roster it
   removes everyone.
-- Spaces around a cell are dropped, and rows of blank cells are skipped. The names of columns and
-  fields ignore case, but values don't.
+- Spaces around a cell are dropped, and rows of blank cells are skipped, whatever their length and
+  even above the header. The names of columns and fields ignore case, but values don't. Only unused
+  columns may share a name.
 - A tenant and a code can't be blank, though other values can. A code needn't be digits.
 - Values, markers and padding are printable ASCII. Unused columns may be in any encoding that
   extends ASCII.
 - The three markers have to differ once they're padded. A column number has to fit in 32 bits.
-- Every bad row of the first bad roster is reported, by its line. Messages never show a code.
+- Every bad row of the first bad roster is reported, once, by the line that it starts on. A bad
+  header is reported alone. Messages never show a code.
+- A tenant or a code is a duplicate even if its first row is bad, unless that row has the wrong
+  number of cells or isn't valid CSV. After a row that isn't, reading goes on from the next line.
 - `--out` replaces an earlier file, but is refused if it names one of the inputs.

@@ -45,27 +45,54 @@ Write `space` for a padding or a marker that's a space. The fields `action`, `te
 required, and fields can't overlap.
 
 ## What's proved
-For any two rosters and any layout, once they've been read:
+From the bytes that are read to the bytes that are saved, for any input:
+
+**Reading**
+- A roster has exactly one tenant for each row below its header, apart from blank rows, and each
+  value comes from the column of that name. No row is lost or made up.
+- A roster is accepted if, and only if, it's valid CSV with one column for each field, every row is
+  as long as the header, every value is printable and fits its field, and no tenant or code is blank
+  or appears twice.
+- If a roster with a good header is refused, there's one mistake for each bad row that was read, and
+  none for a good one. Printing them is only tested.
+- The layout has the length, the ending, the markers and the fields that its file's lines give, and
+  no other field. Its fields don't overlap, and its markers differ.
+
+**The order of the records**
 - After every record, no code belongs to two tenants, and after the last the controller holds
   exactly the new roster. Working out that order always ends.
 - No record adds a tenant who's there, changes or removes one who isn't, or touches one whose entry
   is already right.
 - A tenant who stays is removed only when everyone still to be updated needs a code that another
   staying tenant holds, which is to say that only circles are left.
-- The file is those records, in that order, with each marker and each whole, padded value in its
-  own columns.
-- A roster is accepted only if every value fits its field, and no tenant or code appears twice.
-- The program saves at most once, and only the finished update file.
 
-These assume that the controller starts with the old roster and finds a tenant by the `tenant`
-field. src/controller.stet is that model.
+**Writing**
+- The file is those records, in that order, with each marker and each whole, padded value in its
+  own columns, and spaces in the rest. Up to its ending, a record is printable ASCII.
+- The program saves at most once, and only the finished update file. That leads from the roster in
+  OLD to the one in NEW, has the layout in LAYOUT, and goes to `--out`, once the system has said
+  that `--out` is none of those three.
+- With a valid command line, it exits with 0 exactly when the file was saved, and with 1 or 2
+  exactly when it didn't try to save.
+
+The proofs assume that the controller starts with the old roster and finds a tenant by the `tenant`
+field. src/controller.stet is that model, and src/roster_rules.stet and src/layout_rules.stet say
+what the input files mean. They also rely on the claims of Stet's own libraries, such as its CSV
+reader, and say nothing of a run that panics or runs out of memory.
 
 ## What's only tested
-- Reading the command line, the layout file and the CSV, passing each file on in its proper role,
-  that valid input is accepted, and the messages.
-- That no file could be shorter, and that only one staying tenant is locked out at a time. This is
-  tried on every pair of rosters with up to four tenants and four codes, and on random larger ones.
-- That a crash, a power cut or a failing disk leaves the earlier update file or the whole new one.
-- The built program, on chains, circles and swaps of 200,000 tenants.
+- Which argument is which, that a valid layout file is accepted and an incomplete one isn't, the
+  bytes that each ending stands for, and that valid input does lead to a saved file.
+- The messages and the summary: their words, their line numbers, and that they show no code. So is
+  where reading picks up after a row that isn't valid CSV. The whole command is compared with a
+  plain model, on random layouts and rosters with and without mistakes.
+- That no file could be shorter, that only one staying tenant is locked out at a time, that leavers
+  come first and circles last, and who breaks each circle. This is tried on every pair of rosters
+  with up to four tenants and four codes, and on random larger ones.
+- That a crash, a power cut or a failing disk leaves the earlier update file or the whole new one,
+  and that two runs at once don't mix their records.
+- The built program, on chains, circles, swaps and refused rosters of 200,000 tenants.
 
-Indexes and arithmetic that the compiler couldn't prove safe are checked at run time.
+## What's checked at run time
+Indexes, arithmetic and preconditions that the compiler couldn't prove safe. `stet check -v` lists
+them.
