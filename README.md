@@ -78,7 +78,7 @@ From the bytes that are read to the bytes that are saved, for any input:
 The proofs assume that the controller starts with the old roster and finds a tenant by the `tenant`
 field. src/controller.stet is that model, and src/roster_rules.stet and src/layout_rules.stet say
 what the input files mean. They also rely on the claims of Stet's own libraries, such as its CSV
-reader, and say nothing of a run that panics or runs out of memory.
+reader, and don't rule out a panic or running out of memory.
 
 ## What's only tested
 - Which argument is which, that a valid layout file is accepted and an incomplete one isn't, the
