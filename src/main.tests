@@ -67,6 +67,18 @@ test "a duplicated code or a wide value in either roster stops the run" with sce
   })
 }
 
+test "two ditto marks in either roster stop the run, and don't hide a tenant" with scenarios {
+  name = each("old.csv", "new.csv")
+  header = each("tenant,code,note,name", "tenant,code,name,note")
+  with_tool(() => {
+    write_file(name, "{header}\n1,1,x,Ann\n2,2,x,\"\n3,3,x,\"\n")
+    expect run_command(command) == refusal(
+      "{name}:3: a quoted cell takes in the rows below it, so remove its quotes or its line breaks"
+    )
+    expect read_file("out") is none
+  })
+}
+
 test "an accent in an older encoding matters only in a column that's used" with scenarios {
   accent: [u8] = [0xe9]
   with_tool(() => {
