@@ -1,3 +1,4 @@
+import random
 import ./layout_file
 import ./samples { layout_text }
 
@@ -105,4 +106,22 @@ test "broken CSV is refused" {
     == ["2: a row has a different number of cells than the header"]
   expect complaints("tenant,\"code,name\n1,2,Ann\n") == ["1: a quote isn't closed"]
   expect complaints("tenant,code,name,Code\n") == ["1: two columns have the same name"]
+}
+
+// Each line is typed as a whole row, with the columns in any order and quotes in up to three cells.
+test "stray quotes never lose a row unnoticed" (seed: u64) {
+  var rng = random.new(seed)
+  var lines: List<List<Text>> = [["tenant", "code", "name", "note", "phone"]]
+  for number in 1..=4 { lines.push(["{number}", "{number}", "", "", ""]) }
+  var order = [0, 1, 2, 3, 4]
+  rng.shuffle(edit order)
+  for _ in 0..rng.below(4) {
+    edit cell = lines[rng.below(lines.size)][2 + rng.below(3)]
+    cell = if rng.below(2) == 0 { "\"{cell}" } else { "{cell}\"" }
+  }
+
+  ending = ["\n", "\r\n", "\n\n", "\n,,\n"][rng.below(4)]
+  text = lines.map(line => order.map(at => line[at]).join(",")).join(ending)
+  rows = rows_of(text) catch _ { return }
+  expect rows.size == 4
 }
