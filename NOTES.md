@@ -9,9 +9,9 @@
 - **What if the old roster already has a duplicated code, or a value that's too wide?** We stop, as
   for the new one, since we can't know what the controller holds.
 - **Should a run that removes many tenants need confirming?** A new roster can lose rows and still
-  be valid CSV: it may be cut off between two rows, or two stray quotes in an unused column, such as
-  ditto marks, may turn the rows between them into one cell. We take the file at its word, so those
-  tenants are removed, and only the summary's count of removes shows it.
+  be valid: it may be cut off between two rows, or stray quotes may join two rows of which one is
+  also too short or too long. We take the file at its word, so those tenants are removed, and only
+  the summary's count of removes shows it.
 
 ## Rules that must always hold
 1. After every single record, no code belongs to two tenants.
@@ -34,6 +34,9 @@
 - Spaces around a cell are dropped, and rows of blank cells are skipped, whatever their length and
   even above the header. The names of columns and fields ignore case, but values don't. Only unused
   columns may share a name.
+- A quoted cell may run over several lines, unless its first and last lines have just the commas to
+  be whole rows, as happens between two ditto marks. A heading can't have both a line break and a
+  comma.
 - A tenant and a code can't be blank, though other values can. A code needn't be digits.
 - Values, markers and padding are printable ASCII. Unused columns may be in any encoding that
   extends ASCII.

@@ -51,8 +51,8 @@ From the bytes that are read to the bytes that are saved, for any input:
 - A roster has exactly one tenant for each row below its header, apart from blank rows, and each
   value comes from the column of that name. No row is lost or made up.
 - A roster is accepted if, and only if, it's valid CSV with one column for each field, every row is
-  as long as the header, every value is printable and fits its field, and no tenant or code is blank
-  or appears twice.
+  as long as the header, no quoted cell looks as if it has rows inside it, every value is printable
+  and fits its field, and no tenant or code is blank or appears twice.
 - If a roster with a good header is refused, there's one mistake for each bad row that was read, and
   none for a good one. Printing them is only tested.
 - The layout has the length, the ending, the markers and the fields that its file's lines give, and
@@ -83,6 +83,7 @@ reader, and don't rule out a panic or running out of memory.
 ## What's only tested
 - Which argument is which, that a valid layout file is accepted and an incomplete one isn't, the
   bytes that each ending stands for, and that valid input does lead to a saved file.
+- That stray quotes can't hide a row. The proofs only cover how such a cell is told, by its commas.
 - The messages and the summary: their words, their line numbers, and that they show no code. So is
   where reading picks up after a row that isn't valid CSV. The whole command is compared with a
   plain model, on random layouts and rosters with and without mistakes.

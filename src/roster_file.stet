@@ -4,8 +4,8 @@ import ./layout { Layout, code_name, id_name }
 import ./mistake { Mistake, Mistakes }
 import ./roster { Code, Id, Roster, Tenant }
 import ./roster_rules {
-  bad_lines, has_columns, has_good_values, is_good_row, is_roster_in, is_tenant_in, is_valid_roster,
-  key_in, names_in,
+  bad_lines, has_good_values, has_rows_inside, is_good_header, is_good_row, is_roster_in,
+  is_tenant_in, is_valid_roster, key_in, names_in,
 }
 import ./sheet { Row }
 
@@ -19,19 +19,40 @@ spec fn Header.is_for(self, layout: Layout) -> Bool {
     and every at, field in layout.fields { @bytes().find(field.name.bytes) == @columns[at] }
 }
 
+const joined_rows =
+  "a quoted cell takes in the rows below it, so remove its quotes or its line breaks"
+
 fn refuse(row: Row, message: Str) -> never { fail Mistake { line: row.line, message } }
 
 fn check_is_csv(row: Row) {
   if row.flaw is some(flaw) { refuse(row, "{flaw.message()}") }
 }
 
+fn check_is_one_row(row: Row) {
+  claim fails == has_rows_inside(row.bytes())
+
+  for at, cell in row.cells {
+    (some(first_break), some(last_break)) = (cell.find('\n'), cell.find_last('\n')) else continue
+    (first_line, last_line) = (cell.bytes[..first_break], cell.bytes[last_break..])
+    if commas_in(first_line) == row.cells.size - 1 - at and commas_in(last_line) == at {
+      refuse(row, joined_rows)
+    }
+  }
+}
+
+fn commas_in(line: [u8]) -> Int { line.count(byte => byte == ',') }
+
 fn Header.new(row: Row, layout: Layout) -> Header {
-  claim succeeds == (row.flaw is none and has_columns(names_in(row.bytes()), layout))
+  claim succeeds == (row.flaw is none and is_good_header(row.bytes(), layout))
   claim if succeeds {
     result.bytes() == names_in(row.bytes()) and result.is_for(layout)
   }
 
   check_is_csv(row)
+
+  // The header sets the number of columns, so that number can't show whether it took in any rows.
+  if row.cells.any(cell => cell.has('\n') and cell.has(',')) { refuse(row, joined_rows) }
+
   names = row.cells.map(cell => cell.trim().lower_ascii())
   var columns = List<Size>()
   for field in layout.fields {
@@ -47,6 +68,7 @@ fn Header.new(row: Row, layout: Layout) -> Header {
 fn Header.tenant(self, row: Row, layout: Layout) -> Tenant {
   proved require @is_for(layout)
   claim succeeds == (row.flaw is none and has_good_values(row.bytes(), @bytes(), layout))
+  claim if fails Mistake(mistake) { mistake.line == row.line }
   claim if succeeds { is_tenant_in(result, row.bytes(), @bytes(), layout) }
   claim if succeeds {
     key_in(row.bytes(), @bytes(), layout.id_field) == result.id
@@ -58,6 +80,7 @@ fn Header.tenant(self, row: Row, layout: Layout) -> Tenant {
     refuse(row, "a row has a different number of cells than the header")
   }
 
+  check_is_one_row(row)
   values = @columns.map(at => copy row.cells[at].trim())
   for at, field in layout.fields {
     is_required = field.name == id_name or field.name == code_name
@@ -165,7 +188,7 @@ pub fn parse(text: Str, layout: Layout) -> Roster {
     not found.all.is_empty()
       and if rows.first() is some(first)
           and first.flaw is none
-          and has_columns(names_in(first.bytes()), layout) {
+          and is_good_header(first.bytes(), layout) {
             found.all.map(mistake => mistake.line)
               == bad_lines(rows[1..], rows.size - 1, names_in(first.bytes()), layout)
           }

@@ -108,6 +108,19 @@ test "broken CSV is refused" {
   expect complaints("tenant,code,name,Code\n") == ["1: two columns have the same name"]
 }
 
+test "a cell may run over several lines, unless they look like rows" {
+  note =
+    each("a\nb", "\nb\n", "1 High St, Flat 2\r\nLeeds, UK", "Call first\nMon, Tue, Wed, Thu, Fri")
+  expect rows_of("\"Home\naddress\",tenant,code,name\n\"{note}\",7,12,Ann\n")
+    == [" 007 0012 Ann..."]
+  expect rows_of("tenant,\"Home, work\",code,name\n7,\"{note}\",12,Ann\n") == [" 007 0012 Ann..."]
+  expect rows_of("tenant,code,name,note\n7,12,Ann,\"{note}\"\n") == [" 007 0012 Ann..."]
+}
+
+test "a stray quote in the header can't take in every row" {
+  expect complaints("tenant,code,name,note,\"phone\n1,1,a,,\n2,2,b,\",\n") == ["1: {joined_rows}"]
+}
+
 // Each line is typed as a whole row, with the columns in any order and quotes in up to three cells.
 test "stray quotes never lose a row unnoticed" (seed: u64) {
   var rng = random.new(seed)
@@ -116,7 +129,7 @@ test "stray quotes never lose a row unnoticed" (seed: u64) {
   var order = [0, 1, 2, 3, 4]
   rng.shuffle(edit order)
   for _ in 0..rng.below(4) {
-    edit cell = lines[rng.below(lines.size)][2 + rng.below(3)]
+    edit cell = lines[rng.below(lines.size)][rng.below(5)]
     cell = if rng.below(2) == 0 { "\"{cell}" } else { "{cell}\"" }
   }
 

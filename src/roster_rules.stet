@@ -10,10 +10,15 @@ pub spec fn names_in(header: [List<u8>]) -> List<List<u8>> {
 }
 
 // Each of the layout's fields has exactly one column.
-pub spec fn has_columns(names: [List<u8>], layout: Layout) -> Bool {
+spec fn has_columns(names: [List<u8>], layout: Layout) -> Bool {
   every field in layout.fields {
     names.find(field.name.bytes) is some(at) and not names[at + 1..].has(field.name.bytes)
   }
+}
+
+pub spec fn is_good_header(header: [List<u8>], layout: Layout) -> Bool {
+  has_columns(names_in(header), layout)
+    and not any heading in header { heading.has('\n') and heading.has(',') }
 }
 
 pub spec fn value_in(row: [List<u8>], names: [List<u8>], field: Field) -> [u8] {
@@ -21,8 +26,22 @@ pub spec fn value_in(row: [List<u8>], names: [List<u8>], field: Field) -> [u8] {
   if at < row.size { row[at].trim() } else { [] }
 }
 
+// Two stray quotes in one column, such as ditto marks, are valid CSV for a single cell that has the
+// rows between them inside it. Its first line then ends a row, and its last line starts one.
+pub spec fn has_rows_inside(row: [List<u8>]) -> Bool {
+  opaque
+
+  any at, cell in row {
+    cell.find('\n') is some(first_break)
+      and cell.find_last('\n') is some(last_break)
+      and cell[..first_break].count(byte => byte == ',') == row.size - 1 - at
+      and cell[last_break..].count(byte => byte == ',') == at
+  }
+}
+
 pub spec fn has_good_values(row: [List<u8>], names: [List<u8>], layout: Layout) -> Bool {
   row.size == names.size
+    and not has_rows_inside(row)
     and value_in(row, names, layout.id_field).size > 0
     and value_in(row, names, layout.code_field).size > 0
     and every field in layout.fields { field.can_hold(value_in(row, names, field)) }
@@ -74,7 +93,7 @@ pub spec fn is_valid_roster(text: [u8], layout: Layout) -> Bool {
   header = rows.first() else return false
   names = names_in(header)
   is_csv(text)
-    and has_columns(names, layout)
+    and is_good_header(header, layout)
     and every at in 0..rows.size - 1 { is_good_row(rows[1..], at, names, layout) }
 }
 
