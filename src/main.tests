@@ -79,6 +79,15 @@ test "two ditto marks in either roster stop the run, and don't hide a tenant" wi
   })
 }
 
+test "a second header isn't sent as a tenant" with scenarios {
+  with_tool(() => {
+    write_file("layout", layout_text.replace("length 16", "length 22").replace("2-4", "17-22"))
+    write_file("new.csv", old_text + "tenant,code,name\n5,55,Ed\n")
+    expect run_command(command) == refusal("new.csv:6: this row is a second header")
+    expect read_file("out") is none
+  })
+}
+
 test "an accent in an older encoding matters only in a column that's used" with scenarios {
   accent: [u8] = [0xe9]
   with_tool(() => {
