@@ -138,3 +138,21 @@ test "stray quotes never lose a row unnoticed" (seed: u64) {
   rows = rows_of(text) catch _ { return }
   expect rows.size == 4
 }
+
+// Every field has room for any heading, so that none is refused just for its width.
+test "two rosters in one file are refused where the second starts" (seed: u64) {
+  var rng = random.new(seed), text = ""
+  roomy =
+    layout_text.replace("length 16", "length 40").replace("2-4", "21-30").replace("6-9", "31-40")
+  for number in 1..=2 {
+    var header: List<Text> = ["tenant", "code", "name", "note"]
+    rng.shuffle(edit header)
+    headings =
+      header.map(name => [name, name.upper_ascii(), " {name} ", "\"{name}\""][rng.below(4)])
+    text.add("{headings.join(",")}\n{number},{number},{number},{number}\n")
+  }
+
+  expect parse(text, layout_file.parse(roomy)) fails Mistakes {
+    all: [Mistake { line: 3, message: "this row is a second header" }],
+  }
+}
