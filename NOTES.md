@@ -37,6 +37,7 @@
 - A quoted cell may run over several lines, unless its first and last lines have just the commas to
   be whole rows, as happens between two ditto marks. A heading can't have both a line break and a
   comma.
+- A row whose tenant and code are both among the headings is a second header, and stops the run.
 - A tenant and a code can't be blank, though other values can. A code needn't be digits.
 - Values, markers and padding are printable ASCII. Unused columns may be in any encoding that
   extends ASCII.

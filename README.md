@@ -51,8 +51,8 @@ From the bytes that are read to the bytes that are saved, for any input:
 - A roster has exactly one tenant for each row below its header, apart from blank rows, and each
   value comes from the column of that name. No row is lost or made up.
 - A roster is accepted if, and only if, it's valid CSV with one column for each field, every row is
-  as long as the header, no quoted cell looks as if it has rows inside it, every value is printable
-  and fits its field, and no tenant or code is blank or appears twice.
+  as long as the header, no row is a second header, no quoted cell looks as if it has rows inside
+  it, every value is printable and fits its field, and no tenant or code is blank or appears twice.
 - If a roster with a good header is refused, there's one mistake for each bad row that was read, and
   none for a good one. Printing them is only tested.
 - The layout has the length, the ending, the markers and the fields that its file's lines give, and

@@ -5,7 +5,7 @@ import ./mistake { Mistake, Mistakes }
 import ./roster { Code, Id, Roster, Tenant }
 import ./roster_rules {
   bad_lines, has_good_values, has_rows_inside, is_good_header, is_good_row, is_roster_in,
-  is_tenant_in, is_valid_roster, key_in, names_in,
+  is_tenant_in, is_valid_roster, key_in, names_in, value_in,
 }
 import ./sheet { Row }
 
@@ -65,6 +65,14 @@ fn Header.new(row: Row, layout: Layout) -> Header {
   Header { names, columns }
 }
 
+// Returns true if the row has one of the headings in place of a value for this field.
+fn Header.is_echoed_by(self, row: Row, field: Field) -> Bool {
+  claim result == @bytes().has(value_in(row.bytes(), @bytes(), field).lower_ascii())
+
+  at = @names.find(field.name) else panic("the header has a column for each field")
+  @names.has(row.cells[at].trim().lower_ascii())
+}
+
 fn Header.tenant(self, row: Row, layout: Layout) -> Tenant {
   proved require @is_for(layout)
   claim succeeds == (row.flaw is none and has_good_values(row.bytes(), @bytes(), layout))
@@ -85,6 +93,10 @@ fn Header.tenant(self, row: Row, layout: Layout) -> Tenant {
   for at, field in layout.fields {
     is_required = field.name == id_name or field.name == code_name
     if is_required and values[at].is_empty() { refuse(row, "the {field.name} is blank") }
+  }
+
+  if @is_echoed_by(row, layout.id_field) and @is_echoed_by(row, layout.code_field) {
+    refuse(row, "this row is a second header")
   }
 
   layout.tenant(values) catch bad { refuse(row, "the {bad.name} {bad.misfit}") }

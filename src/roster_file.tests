@@ -117,6 +117,11 @@ test "a cell may run over several lines, unless they look like rows" {
   expect rows_of("tenant,code,name,note\n7,12,Ann,\"{note}\"\n") == [" 007 0012 Ann..."]
 }
 
+test "a value may be the same as a heading" {
+  expect rows_of("tenant,code,name,role,opens by,\n7,name,Tenant,tenant,code,\n")
+    == [" 007 name Tenant"]
+}
+
 test "a stray quote in the header can't take in every row" {
   expect complaints("tenant,code,name,note,\"phone\n1,1,a,,\n2,2,b,\",\n") == ["1: {joined_rows}"]
 }

@@ -39,11 +39,19 @@ pub spec fn has_rows_inside(row: [List<u8>]) -> Bool {
   }
 }
 
+spec fn is_second_header(row: [List<u8>], names: [List<u8>], layout: Layout) -> Bool {
+  opaque
+
+  names.has(value_in(row, names, layout.id_field).lower_ascii())
+    and names.has(value_in(row, names, layout.code_field).lower_ascii())
+}
+
 pub spec fn has_good_values(row: [List<u8>], names: [List<u8>], layout: Layout) -> Bool {
   row.size == names.size
     and not has_rows_inside(row)
     and value_in(row, names, layout.id_field).size > 0
     and value_in(row, names, layout.code_field).size > 0
+    and not is_second_header(row, names, layout)
     and every field in layout.fields { field.can_hold(value_in(row, names, field)) }
 }
 
