@@ -109,6 +109,23 @@ test "headings in an older encoding aren't mistaken for each other" with scenari
   })
 }
 
+// Runs with a layout whose fourth field has this name, and rosters whose third column has that one.
+fn run_with_names(field_name: [u8], heading: [u8]) -> CommandResult {
+  write_file("layout", layout_text.bytes.replace("field name", concat(["field ", field_name])))
+  write_file("old.csv", concat(["tenant,code,", heading, "\n"]))
+  write_file("new.csv", concat(["tenant,code,", heading, "\n1,11,Ann\n"]))
+  run_command(command)
+}
+
+test "a field's name in an older encoding stops the run" with scenarios {
+  with_tool(() => {
+    // These are "name" and "house" in Russian, in Windows-1251.
+    expect run_with_names([0xc8, 0xec, 0xff], [0xc4, 0xee, 0xec])
+      == refusal("layout:11: the field's name isn't UTF-8, so save the layout and rosters as that")
+    expect read_file("out") is none
+  })
+}
+
 test "a bad layout stops the run" with scenarios {
   with_tool(() => {
     write_file("layout", layout_text.replace("2-4", "2-6"))
