@@ -126,6 +126,22 @@ test "a field's name in an older encoding stops the run" with scenarios {
   })
 }
 
+// Spells a name of one or two letters, each in ASCII, UTF-8 or Windows-1252.
+fn random_name(edit rng: random.Rng) -> List<u8> {
+  letters: List<List<u8>> = [['a'], ['A'], [0xc3, 0xa9], [0xc3, 0xa8], [0xe9], [0xe8]]
+  List.filled_by(1 + rng.below(2), _ => copy letters[rng.below(letters.size)]).join([])
+}
+
+test "a field is filled only from a column of its own name" (seed: u64) with scenarios {
+  var rng = random.new(seed)
+  field_name = random_name(edit rng)
+  heading = random_name(edit rng)
+  is_match = field_name.utf8() is not none and field_name.equals_no_case_ascii(heading)
+  with_tool(() => {
+    expect run_with_names(field_name, heading).exit_code == if is_match { 0 } else { 1 }
+  })
+}
+
 test "a bad layout stops the run" with scenarios {
   with_tool(() => {
     write_file("layout", layout_text.replace("2-4", "2-6"))
