@@ -39,8 +39,8 @@
   comma.
 - A row whose tenant and code are both among the headings is a second header, and stops the run.
 - A tenant and a code can't be blank, though other values can. A code needn't be digits.
-- Values, markers and padding are printable ASCII. Unused columns may be in any encoding that
-  extends ASCII.
+- Values, markers and padding are printable ASCII. A field's name and its column's heading are
+  UTF-8. Unused columns may be in any encoding that extends ASCII.
 - The three markers have to differ once they're padded. A column number has to fit in 32 bits.
 - Every bad row of the first bad roster is reported, once, by the line that it starts on. A bad
   header is reported alone. Messages never show a code.

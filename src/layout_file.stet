@@ -46,6 +46,12 @@ fn parse_column(word: Str) -> Size {
 }
 
 fn parse_field(name: Str, columns: Str, side: Str, padding: Str) -> Field {
+  // Every byte that isn't UTF-8 is read as this character, so the name could match the wrong
+  // column.
+  if name.contains("\u{fffd}") {
+    refuse("the field's name isn't UTF-8, so save the layout and rosters as that")
+  }
+
   (from, through) = columns.cut('-')
   first = parse_column(from)
   last = parse_column(through else from)

@@ -69,7 +69,8 @@ claim before save(out, bytes) {
 claim never uses files except [files.read, save]
 
 // Spreadsheets often save in an older encoding than UTF-8. That does no harm, since only ASCII can
-// go in a record: anything else is either refused with its line, or in a column that isn't used.
+// go in a record, and a field's name has to be UTF-8. Other bytes are either refused with their
+// line, or in a comment or a column that isn't used.
 fn read_text(file: cli.File) -> Text {
   bytes = io.read(file.path()) catch e { fail Failure.unusable("{e.unquoted()}") }
   bytes.utf8_lossy()
