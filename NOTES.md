@@ -12,6 +12,14 @@
   be valid: it may be cut off between two rows, or stray quotes may join two rows of which one is
   also too short or too long. We take the file at its word, so those tenants are removed, and only
   the summary's count of removes shows it.
+- **Should a roster have to end with a line break?** One that's cut off inside its last value is
+  still valid, so if the code is the last column, 481516 can be sent as 48. We accept it, since some
+  spreadsheets leave out the last line break.
+- **Should a code have to be digits?** We take any printable text that fits, since some keypads have
+  letters. So what a spreadsheet leaves in a damaged cell, such as #N/A or 4.8E+5, is sent as a
+  code.
+- **How long can a record be?** The spec gives no limit, so a mistyped length is obeyed, and one in
+  the billions can use up the memory before anything is written.
 
 ## Rules that must always hold
 1. After every single record, no code belongs to two tenants.
@@ -31,14 +39,16 @@
   circle who's first in the new roster is the one who's removed and added back.
 - Equal rosters give an empty file. A roster with only its header is valid, and as the new roster it
   removes everyone.
-- Spaces around a cell are dropped, and rows of blank cells are skipped, whatever their length and
-  even above the header. The names of columns and fields ignore case, but values don't. Only unused
-  columns may share a name.
+- Spaces, tabs and line breaks around a value are dropped, but nothing may come between a cell's
+  quotes and its commas. Rows of blank cells are skipped, whatever their length and even above the
+  header.
+- The names of columns and fields ignore the case of A to Z, but values don't. Only unused columns
+  may share a name.
 - A quoted cell may run over several lines, unless its first and last lines have just the commas to
   be whole rows, as happens between two ditto marks. A heading can't have both a line break and a
   comma.
 - A row whose tenant and code are both among the headings is a second header, and stops the run.
-- A tenant and a code can't be blank, though other values can. A code needn't be digits.
+- A tenant and a code can't be blank, though other values can.
 - Values, markers and padding are printable ASCII. A field's name and its column's heading are
   UTF-8. Unused columns may be in any encoding that extends ASCII.
 - The three markers have to differ once they're padded. A column number has to fit in 32 bits.
@@ -46,4 +56,5 @@
   header is reported alone. Messages never show a code.
 - A tenant or a code is a duplicate even if its first row is bad, unless that row has the wrong
   number of cells or isn't valid CSV. After a row that isn't, reading goes on from the next line.
-- `--out` replaces an earlier file, but is refused if it names one of the inputs.
+- `--out` replaces an earlier file, but is refused if it names one of the inputs. A new file gets
+  the usual permissions, so other users of the computer may be able to read its codes.

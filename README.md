@@ -19,8 +19,9 @@ Build it with `stet release -o out/gate-update`, and try it on the example:
     A 00101 234200 A1   Ada Okafor
 
 It exits with 0 if the file was written, 1 for a mistake in a roster or the layout, 2 for a wrong
-command line or a file that can't be read, and 3 if the output can't be written. After 1 or 2, an
-update file from an earlier run is still there, unchanged, so don't send that one.
+command line, a file that can't be read or an `--out` that can't be looked up, and 3 if writing the
+output fails. Only send the update file after 0. After 1 or 2, one from an earlier run is still
+there, unchanged, and after 3 it may be that one or the new one.
 
 ## Rosters
 A roster is a CSV file whose first row names its columns, in any order. It needs `tenant` (an id
@@ -72,18 +73,22 @@ From the bytes that are read to the bytes that are saved, for any input:
 - The program saves at most once, and only the finished update file. That leads from the roster in
   OLD to the one in NEW, has the layout in LAYOUT, and goes to `--out`, once the system has said
   that `--out` is none of those three.
-- With a valid command line, it exits with 0 exactly when the file was saved, and with 1 or 2
+- With a valid command line, it exits with 0 exactly when the save succeeded, and with 1 or 2
   exactly when it didn't try to save.
 
 The proofs assume that the controller starts with the old roster and finds a tenant by the `tenant`
-field. src/controller.stet is that model, and src/roster_rules.stet and src/layout_rules.stet say
-what the input files mean. They also rely on the claims of Stet's own libraries, such as its CSV
-reader, and don't rule out a panic or running out of memory.
+field. They compare values once they're padded, so in a field that's padded with zeros, 0123 and 123
+are one code. They can't tell that a roster was cut short. src/controller.stet is the controller's
+model, and src/roster_rules.stet and src/layout_rules.stet say what the input files mean. The proofs
+also rely on the claims of Stet's own libraries, such as its CSV reader, and don't rule out a panic
+or running out of memory.
 
 ## What's only tested
 - Which argument is which, that a valid layout file is accepted and an incomplete one isn't, the
   bytes that each ending stands for, and that valid input does lead to a saved file.
-- That stray quotes can't hide a row. The proofs only cover how such a cell is told, by its commas.
+- That the checks for a second header and for rows inside a cell catch two rosters in one file, and
+  up to three stray quotes in rows of the right length. Also that an older encoding can't make a
+  field match the wrong column.
 - The messages and the summary: their words, their line numbers, and that they show no code. So is
   where reading picks up after a row that isn't valid CSV. The whole command is compared with a
   plain model, on random layouts and rosters with and without mistakes.
