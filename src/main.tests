@@ -142,6 +142,27 @@ test "a field is filled only from a column of its own name" (seed: u64) with sce
   })
 }
 
+test "a new roster that's cut off after its first tenant stops the run" with scenarios {
+  with_tool(() => {
+    write_file("out", "earlier")
+    write_file("new.csv", "tenant,code,name\n1,11,Ann\n")
+    expect run_command(command) == CommandResult {
+      exit_code: 1,
+      stderr: """
+        gate-update: new.csv: tenant 002 is no longer listed
+        gate-update: new.csv: tenant 003 is no longer listed
+        gate-update: new.csv: tenant 004 is no longer listed
+        gate-update: new.csv: 3 of 4 tenants would leave, so rows may have been lost
+        gate-update: new.csv: if it's whole, run again with --leavers 3
+        gate-update: nothing was written
+
+        """,
+    }
+
+    expect read_file("out") == "earlier"
+  })
+}
+
 test "a bad layout stops the run" with scenarios {
   with_tool(() => {
     write_file("layout", layout_text.replace("2-4", "2-6"))
