@@ -163,6 +163,33 @@ test "a new roster that's cut off after its first tenant stops the run" with sce
   })
 }
 
+// Those who stay trade codes and spell their ids another way, and newcomers may make up the number.
+test "lost rows get through only if they're few, or were counted" (seed: u64) with scenarios {
+  var rng = random.new(seed)
+  lost = rng.below(6)
+  total = max(lost, [rng.below(8), 10 * lost - 1, 10 * lost][rng.below(3)])
+  var ids = List.filled_by(total, at => at + 1)
+  rng.shuffle(edit ids)
+  old_rows = ids.map(id => "{id},{id},\n")
+  var listed = ids.filter(id => id > lost) + List.filled_by(rng.below(6), at => 100 + at)
+  codes = listed.sorted()
+  rng.shuffle(edit listed)
+  new_rows = List.filled_by(listed.size, at => "{listed[at].zero_pad(3)},{codes[at]},\n")
+  given: Int? = if rng.below(2) == 0 { none } else { [lost, rng.below(6)][rng.below(2)] }
+  with_tool(() => {
+    write_file("old.csv", "tenant,code,name\n" + old_rows.join(""))
+    write_file("new.csv", "tenant,code,name\n" + new_rows.join(""))
+    result = run_command(if given is some(count) { "{command} --leavers {count}" } else { command })
+    is_allowed = if given is none { lost <= max(2, total / 10) } else { given == lost }
+    expect result.exit_code == if is_allowed { 0 } else { 1 }
+    expect (read_file("out") is not none) == is_allowed
+    if not is_allowed {
+      expect result.stderr.contains(" {lost} of {total} tenants ")
+      expect result.stderr.contains(" --leavers {lost}\n")
+    }
+  })
+}
+
 test "a bad layout stops the run" with scenarios {
   with_tool(() => {
     write_file("layout", layout_text.replace("2-4", "2-6"))
