@@ -8,10 +8,6 @@
   wrong guess would shift the fields after it. So a value such as José stops the run.
 - **What if the old roster already has a duplicated code, or a value that's too wide?** We stop, as
   for the new one, since we can't know what the controller holds.
-- **Should a run that removes many tenants need confirming?** A new roster can lose rows and still
-  be valid: it may be cut off between two rows, or stray quotes may join two rows of which one is
-  also too short or too long. We take the file at its word, so those tenants are removed, and only
-  the summary's count of removes shows it.
 - **Should a roster have to end with a line break?** One that's cut off inside its last value is
   still valid, so if the code is the last column, 481516 can be sent as 48. We accept it, since some
   spreadsheets leave out the last line break.
@@ -30,6 +26,8 @@
 5. Every value is in its own columns, whole: nothing is cut short or spills into the next field.
 6. A duplicated code, a value that's too wide or any other mistake in the input stops the run before
    anything is written, and the controller is never left half an update file.
+7. No file is written with more than two leavers who are also more than a tenth of the old roster,
+   unless `--leavers` gave their exact number. With any other number, none is written at all.
 
 ## Other rules
 - An add or a change carries all of the tenant's new values, and a remove all of their old ones.
@@ -38,7 +36,10 @@
 - Those who left are removed first, then chains are unwound, and circles come last. The member of a
   circle who's first in the new roster is the one who's removed and added back.
 - Equal rosters give an empty file. A roster with only its header is valid, and as the new roster it
-  removes everyone.
+  makes everyone a leaver.
+- Leavers are found by padded id, and only once the layout and both rosters are valid. A stop names
+  them by that id, in the old roster's order.
+- The number after `--leavers` is digits alone, with no sign, and may be of any size.
 - Spaces, tabs and line breaks around a value are dropped, but nothing may come between a cell's
   quotes and its commas. Rows of blank cells are skipped, whatever their length and even above the
   header.

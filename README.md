@@ -18,10 +18,16 @@ Build it with `stet release -o out/gate-update`, and try it on the example:
     C 00102 481516 A2   Ben Ruiz
     A 00101 234200 A1   Ada Okafor
 
-It exits with 0 if the file was written, 1 for a mistake in a roster or the layout, 2 for a wrong
-command line, a file that can't be read or an `--out` that can't be looked up, and 3 if writing the
-output fails. Only send the update file after 0. After 1 or 2, one from an earlier run is still
-there, unchanged, and after 3 it may be that one or the new one.
+It exits with 0 if the file was written, 1 for a mistake in a roster or the layout or for unexpected
+leavers, 2 for a wrong command line, a file that can't be read or an `--out` that can't be looked
+up, and 3 if writing the output fails. Only send the update file after 0. After 1 or 2, one from an
+earlier run is still there, unchanged, and after 3 it may be that one or the new one.
+
+## Leavers
+A leaver is a tenant who's in OLD and not in NEW, which is also how a lost row looks. So the run
+stops, and names them, if there are more than two and they're more than a tenth of OLD's tenants.
+If they really have left, run it again with `--leavers N`. It then goes through if there are exactly
+N leavers, and otherwise stops, however few there are.
 
 ## Rosters
 A roster is a CSV file whose first row names its columns, in any order. It needs `tenant` (an id

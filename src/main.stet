@@ -1,10 +1,11 @@
-// gate-update OLD NEW LAYOUT --out FILE
+// gate-update OLD NEW LAYOUT --out FILE [--leavers N]
 import cli
 import io
 import system
 import ./layout { Layout }
 import ./layout_file
 import ./layout_rules { is_layout_in }
+import ./leavers
 import ./mistake { Mistake }
 import ./roster { Roster }
 import ./roster_file
@@ -17,14 +18,19 @@ const program = "gate-update"
 // Compares two tenant rosters, and writes the records that take a gate controller from one to the
 // other, in an order that never gives a keypad code to two tenants.
 data Options {
-  old_roster: cli.File,  // what the controller holds now, as CSV
-  new_roster: cli.File,  // what it should hold, as CSV
-  layout: cli.File,      // the shape of its records
-  out: cli.File,         // where to write the update file
+  old_roster: cli.File,     // what the controller holds now, as CSV
+  new_roster: cli.File,     // what it should hold, as CSV
+  layout: cli.File,         // the shape of its records
+  out: cli.File,            // where to write the update file
+  leavers: leavers.Count?,  // exactly how many tenants are in OLD and not in NEW
 }
 
 Options is cli.Cli {
-  old_roster as "OLD", new_roster as "NEW", layout as "LAYOUT", out as "-o --out FILE"
+  old_roster as "OLD",
+  new_roster as "NEW",
+  layout as "LAYOUT",
+  out as "-o --out FILE",
+  leavers as "--leavers N"
 }
 
 type Failure = refused(name: Text, mistakes: List<Mistake>) | unusable(Text) | unwritten(Text)
@@ -50,7 +56,8 @@ spec fn is_known_to_differ(input: cli.File, out: Path) -> Bool {
 }
 
 // All that's ever written is the finished update file, once. It leads from the roster in OLD to the
-// one in NEW, has the layout in LAYOUT, and goes to --out, which is none of those three.
+// one in NEW, has the layout in LAYOUT, and goes to --out, which is none of those three. No more
+// tenants leave than the rule allows, or else just as many as --leavers says.
 claim before save(out, bytes) {
   not save called and any cli.read<Options>(_, _, _, _, _) returned options {
     out == options.out.path()
@@ -62,6 +69,7 @@ claim before save(out, bytes) {
           and is_layout_from(layout, options.layout)
           and is_roster_from(before, options.old_roster, layout)
           and is_roster_from(after, options.new_roster, layout)
+          and leavers.are_allowed(before, after, options.leavers)
       }
   }
 }
@@ -119,6 +127,10 @@ fn run(options: Options) {
   layout = read_layout(options.layout)
   before = read_roster(options.old_roster, layout)
   after = read_roster(options.new_roster, layout)
+  leavers.check(before, after, options.leavers) catch mistakes {
+    fail Failure.refused("{options.new_roster.path()}", mistakes.all)
+  }
+
   file = update_file.between(before, after, layout)
   save(options.out.path(), file.bytes)
   for line in summary.lines(file.updates, after) { tell(line) }

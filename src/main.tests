@@ -95,7 +95,7 @@ test "an accent in an older encoding matters only in a column that's used" with 
     expect run_command(command)
       == refusal("new.csv:2: the name has a character that isn't printable ASCII")
     write_file("new.csv", concat(["tenant,code,name,note\n1,11,Ann,caf", accent, "\n"]))
-    expect run_command(command).exit_code == 0
+    expect run_command("{command} --leavers 3").exit_code == 0
     expect read_file("out") == "D002 0022 Bo....\nD003 0033 Cy....\nD004 0044 Di....\n"
   })
 }
@@ -104,7 +104,7 @@ test "headings in an older encoding aren't mistaken for each other" with scenari
   headings: [u8] = [0xc8, 0xec, 0xff, ',', 0xc4, 0xee, 0xec]  // Two words in Windows-1251.
   with_tool(() => {
     write_file("new.csv", concat(["tenant,code,name,", headings, "\n1,11,Ann,a,b\n"]))
-    expect run_command(command).exit_code == 0
+    expect run_command("{command} --leavers 3").exit_code == 0
     expect read_file("out") == "D002 0022 Bo....\nD003 0033 Cy....\nD004 0044 Di....\n"
   })
 }
@@ -190,6 +190,26 @@ test "lost rows get through only if they're few, or were counted" (seed: u64) wi
   })
 }
 
+test "--leavers takes any whole number, and nothing else" with scenarios {
+  with_tool(() => {
+    for word in ["", "=", " -1", " -0", " +1", " 1.0", " 1e0", " 0x1", " 1_0", " one"] {
+      expect run_command("{command} --leavers{word}").exit_code == 2
+    }
+
+    expect run_command("{command} --leavers 18446744073709551617").exit_code == 1
+    expect read_file("out") is none
+    expect run_command("{command} --leavers 01").exit_code == 0
+  })
+}
+
+test "leavers aren't counted while a roster has a bad row" with scenarios {
+  option = each("", " --leavers 0", " --leavers 3")
+  with_tool(() => {
+    write_file("new.csv", "tenant,code,name\n1,,Ann\n")
+    expect run_command(command + option) == refusal("new.csv:2: the code is blank")
+  })
+}
+
 test "a bad layout stops the run" with scenarios {
   with_tool(() => {
     write_file("layout", layout_text.replace("2-4", "2-6"))
@@ -233,12 +253,19 @@ test "random layouts and rosters give what a plain model expects" (seed: u64) wi
     write_file("layout", format.text())
     write_file("old.csv", before.text)
     write_file("new.csv", after.text)
-    result = run_command(command)
+    var result = run_command(command)
     for (name, file) in [("old.csv", before), ("new.csv", after)] {
       if file.complaints.is_empty() { continue }
       expect result == refusal(file.complaints.map(each => "{name}:{each}").join("\ngate-update: "))
       expect read_file("out") is none
       return
+    }
+
+    gone = format.leavers(before, after)
+    if model.objections(gone, before) is some(messages) {
+      expect result == refusal(messages.map(each => "new.csv: {each}").join("\ngate-update: "))
+      expect read_file("out") is none
+      result = run_command("{command} --leavers {gone.size}")
     }
 
     updates = read_file("out") else panic("nothing was written: {result.stderr}")

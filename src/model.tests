@@ -154,6 +154,23 @@ pub fn random_roster(edit rng: Rng, format: Format) -> RosterFile {
   file
 }
 
+// Returns the padded ids that are in `before` and not in `after`.
+pub fn Format.leavers(self, before: RosterFile, after: RosterFile) -> List<Text> {
+  column = @column("tenant")
+  staying = after.tenants.map(values => column.padded(values["tenant"]))
+  before.tenants.map(values => column.padded(values["tenant"])).filter(id => not staying.has(id))
+}
+
+// Returns what the command says if these are too many to leave without --leavers.
+pub fn objections(leavers: [Text], before: RosterFile) -> List<Text>? {
+  (count, total) = (leavers.size, before.tenants.size)
+  if count <= 2 or count * 10 <= total { return none }
+  leavers.map(id => "tenant {id.trim()} is no longer listed") + [
+    "{count} of {total} tenants would leave, so rows may have been lost",
+    "if it's whole, run again with --leavers {count}",
+  ]
+}
+
 // Plays the update file on a controller that starts with `before`, one record at a time. Returns
 // the summary that the command should have printed.
 pub fn Format.play(self, updates: Str, before: RosterFile, after: RosterFile) -> Text {

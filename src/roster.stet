@@ -4,6 +4,9 @@
 pub type Id = List<u8>
 pub type Code = List<u8>
 
+// How a message names a tenant.
+pub fn id_text(id: Id) -> Text { id.trim().utf8_lossy() }
+
 // `row` is the tenant's whole record, apart from the marker and the line ending.
 pub data Tenant { id: Id, code: Code, row: List<u8> }
 

@@ -11,7 +11,7 @@ pub fn lines(updates: [Update], after: Roster) -> List<Text> {
   var said: List<Text> = ["wrote {updates.size.with_noun("record", "records")} ({counts})"]
   for update in updates {
     if update.action is :remove and after.tenants.has(update.tenant.id) {
-      id = update.tenant.id.trim().utf8_lossy()
+      id = roster.id_text(update.tenant.id)
       said.push("tenant {id} is removed and added back, to break a circle of codes")
     }
   }
