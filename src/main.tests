@@ -210,6 +210,16 @@ test "leavers aren't counted while a roster has a bad row" with scenarios {
   })
 }
 
+test "a roster that's cut off inside its last code stops the run" with scenarios {
+  name = each("old.csv", "new.csv")
+  with_tool(() => {
+    write_file(name, "tenant,name,code\n1,Ann,11\n2,Bo,2")
+    expect run_command(command)
+      == refusal("{name}:3: the file may be cut short, so end it with a line break if it's whole")
+    expect read_file("out") is none
+  })
+}
+
 test "a bad layout stops the run" with scenarios {
   with_tool(() => {
     write_file("layout", layout_text.replace("2-4", "2-6"))
