@@ -161,3 +161,23 @@ test "two rosters in one file are refused where the second starts" (seed: u64) {
     all: [Mistake { line: 3, message: "this row is a second header" }],
   }
 }
+
+test "wherever a roster is cut, each tenant who's read from it is whole" (seed: u64) {
+  var rng = random.new(seed), order = [0, 1, 2, 3], text = ""
+  rng.shuffle(edit order)
+  lines: List<List<Text>> = [
+    ["tenant", "code", "name", "note"],
+    ["123", "4815", "Ann", "paid"],
+    ["456", "2342", "Bo Li", "late"],
+  ]
+  for line in lines {
+    cells = order.map(at => [line[at], " {line[at]} ", "\"{line[at]}\""][rng.below(3)])
+    text.add(cells.join(",") + ["\n", "\r\n", "\n,,\n"][rng.below(3)])
+  }
+
+  whole = rows_of(text)
+  for size in 0..text.size {
+    rows = rows_of(text[..size]) catch _ { continue }
+    expect rows == whole[..rows.size]
+  }
+}
