@@ -8,9 +8,6 @@
   wrong guess would shift the fields after it. So a value such as José stops the run.
 - **What if the old roster already has a duplicated code, or a value that's too wide?** We stop, as
   for the new one, since we can't know what the controller holds.
-- **Should a roster have to end with a line break?** One that's cut off inside its last value is
-  still valid, so if the code is the last column, 481516 can be sent as 48. We accept it, since some
-  spreadsheets leave out the last line break.
 - **Should a code have to be digits?** We take any printable text that fits, since some keypads have
   letters. So what a spreadsheet leaves in a damaged cell, such as #N/A or 4.8E+5, is sent as a
   code.
@@ -49,6 +46,7 @@
   be whole rows, as happens between two ditto marks. A heading can't have both a line break and a
   comma.
 - A row whose tenant and code are both among the headings is a second header, and stops the run.
+- A row is said to be cut short only if it has no other mistake, and isn't a duplicate.
 - A tenant and a code can't be blank, though other values can.
 - Values, markers and padding are printable ASCII. A field's name and its column's heading are
   UTF-8. Unused columns may be in any encoding that extends ASCII.

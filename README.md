@@ -37,6 +37,9 @@ Other columns are ignored.
     tenant,code,unit,name
     101,481516,A1,Ada Okafor
 
+If the layout uses the last column, a tenant's row has to end with a line break, even if that cell
+is quoted or blank, since the file may have been cut short there. A header or a blank row needn't.
+
 ## The layout
 Each line is one setting, and none has a default. A line that starts with `#` is a comment.
 [example/layout.txt](example/layout.txt) is a whole one.

@@ -95,6 +95,7 @@ fn RosterFile.add_row(
   header: [Text],
   format: Format,
   is_careless: Bool,
+  is_last: Bool,
 ) {
   line = @text.count("\n") + 1
   var cells = List<Text>()
@@ -109,6 +110,17 @@ fn RosterFile.add_row(
     )
   }
 
+  ending = if is_last and rng.below(3) == 0 {
+    pick(edit rng, ["", "", "\n  ", "\n,"])
+  } else {
+    pick(edit rng, ["\n", "\r\n", "\n\n", "\n  \n", "\n,\n"])
+  }
+
+  var damage = List<Text>()
+  if ending == "" and header.last() != "note" {
+    damage.push("the file may be cut short, so end it with a line break if it's whole")
+  }
+
   complaint: Text? = match if is_careless { rng.below(12) } else { -1 } {
     0 => {
       cells.push("more")
@@ -118,12 +130,12 @@ fn RosterFile.add_row(
       cells = ["5\" pipe"]
       "an unquoted cell contains a quote"
     }
-    else => @judge(values, line, format)
+    else => @judge(values, line, format) else damage.first()
   }
 
   if complaint is some(message) { @complaints.push("{line}: {message}") }
   @tenants.push(values)
-  @text.add(cells.join(",") + pick(edit rng, ["\n", "\r\n", "\n\n", "\n  \n", "\n,\n"]))
+  @text.add(cells.join(",") + ending)
 }
 
 // Deals six codes to some of six tenants. One roster in three is careless, and may have bad rows.
@@ -148,7 +160,7 @@ pub fn random_roster(edit rng: Rng, format: Format) -> RosterFile {
       values[name] = pick(edit rng, ["", "1", "01", "10", "91", "091", "910", "9876", "987654"])
     }
 
-    file.add_row(edit rng, values, header, format, is_careless)
+    file.add_row(edit rng, values, header, format, is_careless, is_last: at == ids.size - 1)
   }
 
   file

@@ -5,7 +5,7 @@ import ./mistake { Mistake, Mistakes }
 import ./roster { Code, Id, Roster, Tenant }
 import ./roster_rules {
   bad_lines, has_good_values, has_rows_inside, is_good_header, is_good_row, is_roster_in,
-  is_tenant_in, is_valid_roster, key_in, names_in, value_in,
+  is_tenant_in, is_valid_roster, key_in, names_in, uses_last_column, value_in,
 }
 import ./sheet { Row }
 
@@ -21,6 +21,8 @@ spec fn Header.is_for(self, layout: Layout) -> Bool {
 
 const joined_rows =
   "a quoted cell takes in the rows below it, so remove its quotes or its line breaks"
+
+const cut_short = "the file may be cut short, so end it with a line break if it's whole"
 
 fn refuse(row: Row, message: Str) -> never { fail Mistake { line: row.line, message } }
 
@@ -102,12 +104,20 @@ fn Header.tenant(self, row: Row, layout: Layout) -> Tenant {
   layout.tenant(values) catch bad { refuse(row, "the {bad.name} {bad.misfit}") }
 }
 
+fn Header.may_be_cut_short(self, row: Row, layout: Layout) -> Bool {
+  claim result == (row.is_unended and uses_last_column(@bytes(), layout))
+
+  row.is_unended and layout.fields.any(field => @names.last() == field.name)
+}
+
 // Returns none if any row is bad.
 fn collect(rows: [Row], header: Header, layout: Layout) -> Roster? {
   proved require header.is_for(layout)
   spec cells = rows.map(row => row.bytes())
   claim (result is not none) == every at, row in rows {
-    row.flaw is none and is_good_row(cells, at, header.bytes(), layout)
+    row.flaw is none
+      and is_good_row(cells, at, header.bytes(), layout)
+      and not (row.is_unended and uses_last_column(header.bytes(), layout))
   }
 
   claim if result is some(roster) {
@@ -126,11 +136,14 @@ fn collect(rows: [Row], header: Header, layout: Layout) -> Roster? {
     }
 
     invariant every done in 0..at {
-      rows[done].flaw is none and is_good_row(cells, done, header.bytes(), layout)
+      rows[done].flaw is none
+        and is_good_row(cells, done, header.bytes(), layout)
+        and not (rows[done].is_unended and uses_last_column(header.bytes(), layout))
     }
 
     tenant = header.tenant(row, layout) catch _ { return none }
     if roster.tenants.has(tenant.id) or roster.holders.has(tenant.code) { return none }
+    if header.may_be_cut_short(row, layout) { return none }
     roster.put(tenant)
   }
 
@@ -181,6 +194,7 @@ fn find_mistakes(rows: [Row], header: Header, layout: Layout) -> List<Mistake> {
       _ = header.tenant(row, layout)
       if same_id is some(line) { refuse(row, "the tenant is the same as on line {line}") }
       if same_code is some(line) { refuse(row, "the code is the same as on line {line}") }
+      if header.may_be_cut_short(row, layout) { refuse(row, cut_short) }
     } catch mistake {
       mistakes.push(mistake)
     }

@@ -162,6 +162,26 @@ test "two rosters in one file are refused where the second starts" (seed: u64) {
   }
 }
 
+test "a last row needs its line break if the last column is used, even if that's quoted or blank" {
+  cell = each("Bo", "Bo ", `"Bo"`, "\"Bo\n\"", "", `""`)
+  expect complaints("tenant,code, Name\n1,1,Ann\n2,2,{cell}") == ["3: {cut_short}"]
+}
+
+test "an unused last column, a header and a blank row need no line break" {
+  expect rows_of("tenant,code,name,{each("note", "action", "")}\n7,12,Ann,") == [" 007 0012 Ann..."]
+  expect rows_of("tenant,code,name") == []
+  expect rows_of("tenant,code,name\n7,12,Ann\n{each(",,", " ", `""`, "\"\n\"")}")
+    == [" 007 0012 Ann..."]
+}
+
+test "a missing line break is reported with the other bad rows, and hides no other mistake" {
+  expect complaints("tenant,code,name\n1,1,\"Al\n2,2,Bo")
+    == ["2: a quote isn't closed", "3: {cut_short}"]
+  text =
+    "tenant,code,name\n1,1,a\n{each("1,2,b", "2,1,b", "2,,b", "2,2", "2,2,Bernard", "2,2,\"b")}"
+  expect complaints(text).size == 1 and complaints(text) == complaints("{text}\n")
+}
+
 test "wherever a roster is cut, each tenant who's read from it is whole" (seed: u64) {
   var rng = random.new(seed), order = [0, 1, 2, 3], text = ""
   rng.shuffle(edit order)

@@ -3,7 +3,7 @@
 import ./field { Field }
 import ./layout { Layout }
 import ./roster { Roster, Tenant }
-import ./sheet { Row, filled_rows, is_csv }
+import ./sheet { Row, filled_rows, is_csv, stops_in_row }
 
 pub spec fn names_in(header: [List<u8>]) -> List<List<u8>> {
   header.map(heading => heading.trim().lower_ascii())
@@ -84,6 +84,11 @@ pub spec fn is_good_row(
     and not is_repeat(rows, at, names, layout.code_field)
 }
 
+// If so, a row with no line break after it may have lost the end of a value that's sent.
+pub spec fn uses_last_column(names: [List<u8>], layout: Layout) -> Bool {
+  any field in layout.fields { names.last() == field.name.bytes }
+}
+
 // The lines of the bad rows, among the first `count` below the header.
 pub spec fn bad_lines(rows: [Row], count: Int, names: [List<u8>], layout: Layout) -> List<Int?> {
   decreases count
@@ -91,8 +96,9 @@ pub spec fn bad_lines(rows: [Row], count: Int, names: [List<u8>], layout: Layout
   if count <= 0 or count > rows.size { return [] }
   earlier = bad_lines(rows, count - 1, names, layout)
   last = rows[count - 1]
-  is_good =
-    last.flaw is none and is_good_row(rows.map(row => row.bytes()), count - 1, names, layout)
+  is_good = last.flaw is none
+    and is_good_row(rows.map(row => row.bytes()), count - 1, names, layout)
+    and not (last.is_unended and uses_last_column(names, layout))
   if is_good { earlier } else { earlier + [some(last.line)] }
 }
 
@@ -102,6 +108,7 @@ pub spec fn is_valid_roster(text: [u8], layout: Layout) -> Bool {
   names = names_in(header)
   is_csv(text)
     and is_good_header(header, layout)
+    and not (rows.size > 1 and stops_in_row(text) and uses_last_column(names, layout))
     and every at in 0..rows.size - 1 { is_good_row(rows[1..], at, names, layout) }
 }
 

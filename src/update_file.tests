@@ -4,8 +4,8 @@ import ./samples { layout_text }
 
 fn written(before: Str, after: Str, layout_source: Str = layout_text) -> Text {
   layout = layout_file.parse(layout_source)
-  old_roster = roster_file.parse("tenant,code,name\n{before}", layout)
-  new_roster = roster_file.parse("tenant,code,name\n{after}", layout)
+  old_roster = roster_file.parse("tenant,code,name\n{before}\n", layout)
+  new_roster = roster_file.parse("tenant,code,name\n{after}\n", layout)
   between(old_roster, new_roster, layout).bytes.utf8_lossy()
 }
 
