@@ -220,6 +220,17 @@ test "a roster that's cut off inside its last code stops the run" with scenarios
   })
 }
 
+test "what a spreadsheet leaves in a damaged cell isn't sent as a code" with scenarios {
+  code = each("#N/A", "4.8E+5")
+  with_tool(() => {
+    write_file("layout", layout_text.replace("length 16", "length 22").replace("6-9", "17-22"))
+    write_file("new.csv", old_text.replace("22", code))
+    expect run_command(command)
+      == refusal("new.csv:3: the code has a character that isn't on the keypad")
+    expect read_file("out") is none
+  })
+}
+
 test "a bad layout stops the run" with scenarios {
   with_tool(() => {
     write_file("layout", layout_text.replace("2-4", "2-6"))
