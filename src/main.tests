@@ -231,6 +231,28 @@ test "what a spreadsheet leaves in a damaged cell isn't sent as a code" with sce
   })
 }
 
+// The tenant may be new, unchanged, or have an old code that can't be typed. The padding, which is
+// 0, needn't be a key.
+test "a new code gets through just if the keypad can type it" (seed: u64) with scenarios {
+  var rng = random.new(seed), code = ""
+  keys: Str = ["0123456789", "0123456789ABCD", "#*123ab", "space"][rng.below(4)]
+  for _ in 0..=rng.below(4) {
+    key = keys[rng.below(keys.size)]
+    code.push_char(Char([key, key, key, key.lower_ascii(), u8(' ' + rng.below(95))][rng.below(5)]))
+  }
+
+  row = "1,\" {code.replace("\"", "\"\"")} \",Ann\n"
+  old_row: Str = ["", row[..], "1,?!,Ann\n"][rng.below(3)]
+  with_tool(() => {
+    if keys != "0123456789" { write_file("layout", "{layout_text}\nkeys {keys}") }
+    write_file("old.csv", "tenant,code,name\n{old_row}")
+    write_file("new.csv", "tenant,code,name\n{row}")
+    can_type = not code.is_blank() and code.trim().bytes.all(byte => keys.bytes.has(byte))
+    expect run_command(command).exit_code == if can_type { 0 } else { 1 }
+    expect (read_file("out") is not none) == can_type
+  })
+}
+
 test "a bad layout stops the run" with scenarios {
   with_tool(() => {
     write_file("layout", layout_text.replace("2-4", "2-6"))
