@@ -8,9 +8,6 @@
   wrong guess would shift the fields after it. So a value such as José stops the run.
 - **What if the old roster already has a duplicated code, or a value that's too wide?** We stop, as
   for the new one, since we can't know what the controller holds.
-- **Should a code have to be digits?** We take any printable text that fits, since some keypads have
-  letters. So what a spreadsheet leaves in a damaged cell, such as #N/A or 4.8E+5, is sent as a
-  code.
 - **How long can a record be?** The spec gives no limit, so a mistyped length is obeyed, and one in
   the billions can use up the memory before anything is written.
 
@@ -25,6 +22,7 @@
    anything is written, and the controller is never left half an update file.
 7. No file is written with more than two leavers who are also more than a tenth of the old roster,
    unless `--leavers` gave their exact number. With any other number, none is written at all.
+8. No add or change carries a code that the keypad can't type.
 
 ## Other rules
 - An add or a change carries all of the tenant's new values, and a remove all of their old ones.
@@ -46,7 +44,9 @@
   be whole rows, as happens between two ditto marks. A heading can't have both a line break and a
   comma.
 - A row whose tenant and code are both among the headings is a second header, and stops the run.
-- A row is said to be cut short only if it has no other mistake, and isn't a duplicate.
+- A row is reported as cut short, or for a code that isn't on the keypad, only if it has no other
+  mistake and isn't a duplicate. If it has both faults, its one message gives both.
+- The word after `keys` is taken letter by letter, even if it's `space`, and may repeat a key.
 - A tenant and a code can't be blank, though other values can.
 - Values, markers and padding are printable ASCII. A field's name and its column's heading are
   UTF-8. Unused columns may be in any encoding that extends ASCII.

@@ -40,8 +40,11 @@ Other columns are ignored.
 If the layout uses the last column, a tenant's row has to end with a line break, even if that cell
 is quoted or blank, since the file may have been cut short there. A header or a blank row needn't.
 
+A code in NEW may have only the keypad's keys, even if it hasn't changed. It's judged after trimming
+and before padding. A code in OLD needn't, so that one which can't be typed can be replaced.
+
 ## The layout
-Each line is one setting, and none has a default. A line that starts with `#` is a comment.
+Each line is one setting, and only `keys` has a default. A line that starts with `#` is a comment.
 [example/layout.txt](example/layout.txt) is a whole one.
 
 | Line | What it says |
@@ -50,6 +53,7 @@ Each line is one setting, and none has a default. A line that starts with `#` is
 | `ending crlf` | What follows each record: `crlf`, `lf`, `cr` or `nothing`. |
 | `marker add A` | What goes in the `action` field. There's one each for `add`, `change` and `remove`. |
 | `field code 9-14 right 0` | A field's name, its columns (counted from 1, and `9` for just one), the side that the value is on, and the character that pads it. |
+| `keys 0123456789ABCD` | All of the keypad's keys, as one word of printable ASCII. Case matters. Without this line, they're 0 to 9. |
 
 Write `space` for a padding or a marker that's a space. The fields `action`, `tenant` and `code` are
 required, and fields can't overlap.

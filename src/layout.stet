@@ -34,6 +34,7 @@ pub type Layout {
   pub readonly id_field: Field,
   pub readonly code_field: Field,
   pub readonly fields: List<Field>,
+  pub readonly keys: List<u8>,  // Those on the keypad.
 }
   claim @fields.has(@id_field) and @id_field.name == id_name
   claim @fields.has(@code_field) and @code_field.name == code_name
@@ -129,10 +130,14 @@ pub fn Layout.new(
   line_ending: LineEnding,
   markers: Markers,
   all_fields: [Field],
+  keys: [u8],
 ) -> Layout {
   claim succeeds == is_sound(length, markers, all_fields)
   claim if succeeds {
-    result.length == length and result.line_ending == line_ending and result.has_fields(all_fields)
+    result.length == length
+      and result.line_ending == line_ending
+      and result.has_fields(all_fields)
+      and result.keys == keys
   }
 
   claim if succeeds {
@@ -160,6 +165,7 @@ pub fn Layout.new(
     id_field,
     code_field,
     fields,
+    keys,
   }
 }
 
@@ -179,6 +185,21 @@ pub spec fn Layout.describes(self, tenant: Tenant) -> Bool {
 
 pub spec fn Layout.describes_all(self, roster: Roster) -> Bool {
   every _, tenant in roster.tenants { @describes(tenant) }
+}
+
+pub spec fn Layout.has_keys_for(self, value: [u8]) -> Bool {
+  every byte in value { @keys.has(byte) }
+}
+
+// Some keys can be pressed that give this code, once they're padded.
+pub spec fn Layout.can_type(self, code: [u8]) -> Bool {
+  any pressed: List<u8> {
+    pressed.size > 0 and @has_keys_for(pressed) and @code_field.is_cell_for(code, pressed)
+  }
+}
+
+pub spec fn Layout.can_type_all(self, roster: Roster) -> Bool {
+  every _, tenant in roster.tenants { @can_type(tenant.code) }
 }
 
 pub data BadValue { name: Text, misfit: Misfit }

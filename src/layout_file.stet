@@ -2,16 +2,17 @@
 import ./controller { Action }
 import ./field { Alignment, Field }
 import ./layout { Layout, LineEnding, Markers }
-import ./layout_rules { is_ignored, is_layout_in, is_line_for, spelled }
+import ./layout_rules { is_ignored, is_keys_line, is_layout_in, is_line_for, spelled }
 import ./mistake { Mistake }
 
-// What the lines so far have said. A setting has no default, since a wrong guess would go unnoticed
-// until it reached the controller.
+// What the lines so far have said. Only the keys have a default, since a wrong guess at any other
+// setting would go unnoticed until it reached the controller.
 type Draft {
   length: Size? = none,
   line_ending: LineEnding? = none,
   markers: Map<Action, Text> = Map(),
   fields: List<Field> = [],
+  keys: Text? = none,
 }
 
 // The draft holds what a line with these words says.
@@ -19,6 +20,7 @@ spec fn Draft.has_read(self, words: [List<u8>]) -> Bool {
   match words {
     ["length", number] => @length is some(length) and number.parse_digits(10) == length
     ["ending", name] => @line_ending is some(ending) and ending.name.bytes == name
+    ["keys", word] => @keys is some(keys) and keys.bytes == word
     ["marker", "add", marker] => @markers.get(:add) is some(text) and text.bytes == spelled(marker)
     ["marker", "change", marker] =>
       @markers.get(:change) is some(text) and text.bytes == spelled(marker)
@@ -77,6 +79,8 @@ fn Draft.read_line(edit self, line: Str) {
     }
   }
 
+  claim if succeeds { @keys == old @keys or is_keys_line(line.word_list()) }
+
   match line.words().list() {
     ["length", number] => {
       if @length is not none { refuse("the length is given twice") }
@@ -95,11 +99,20 @@ fn Draft.read_line(edit self, line: Str) {
     }
     ["field", name, columns, side, padding] =>
       @fields.push(parse_field(name, columns, side, padding))
+    ["keys", keys] => {
+      if @keys is not none { refuse("the keys are given twice") }
+      if not keys.bytes.all(key => key is ' '..='~') {
+        refuse("the keys have to be printable ASCII")
+      }
+
+      @keys = keys
+    }
     ["length", ..] => refuse("expected a line such as: length 40")
     ["ending", ..] => refuse("expected a line such as: ending crlf")
     ["marker", ..] => refuse("expected a line such as: marker add A")
     ["field", ..] => refuse("expected a line such as: field code 8-13 right 0")
-    else => refuse("expected a line that starts with length, ending, marker or field")
+    ["keys", ..] => refuse("expected a line such as: keys 0123456789ABCD")
+    else => refuse("expected a line that starts with length, ending, marker, field or keys")
   }
 }
 
@@ -116,7 +129,8 @@ fn Draft.finish(self) -> Layout {
   length = @length else missing("length")
   line_ending = @line_ending else missing("ending")
   markers = Markers { add: @marker(:add), change: @marker(:change), remove: @marker(:remove) }
-  Layout(length, line_ending, markers, @fields) catch flaw {
+  keys = @keys else "0123456789"
+  Layout(length, line_ending, markers, @fields, keys) catch flaw {
     fail Mistake { line: none, message: "{flaw}" }
   }
 }

@@ -31,9 +31,24 @@ test "a marker may be a space, and # only starts a comment at the start of a lin
   expect parse(layout_text.replace("left  .", "left #")).fields[2].pad == '#'
 }
 
+test "the keys are the digits, unless a line lists them" {
+  expect parse(layout_text).keys == "0123456789".bytes
+  keys = each("0123456789ABCD", "#*1a", "space")
+  expect parse("keys {keys}\n{layout_text}").keys == keys.bytes
+}
+
+test "the keys are one word of printable ASCII, on one line" {
+  comment = "# A small controller."
+  expect complaint(comment, each("keys", "keys 123 ABC"))
+    == "1: expected a line such as: keys 0123456789ABCD"
+  expect complaint(comment, "keys 12{each("é", "\u{1}", "\u{7f}")}")
+    == "1: the keys have to be printable ASCII"
+  expect complaint(comment, "keys 123\nkeys 123") == "2: the keys are given twice"
+}
+
 test "a bad line is refused with its number" {
   expect complaint("length 16", "lenght 16")
-    == "2: expected a line that starts with length, ending, marker or field"
+    == "2: expected a line that starts with length, ending, marker, field or keys"
   expect complaint("length 16", "length") == "2: expected a line such as: length 40"
   expect complaint("ending lf", "ending lf # Unix") == "3: expected a line such as: ending crlf"
   expect complaint("ending lf", "ending dos")

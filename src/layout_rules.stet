@@ -21,6 +21,7 @@ pub spec fn is_obeyed(words: [List<u8>], layout: Layout) -> Bool {
   match words {
     ["length", number] => number.parse_digits(10) == layout.length
     ["ending", name] => layout.line_ending.name.bytes == name
+    ["keys", keys] => layout.keys == keys
     ["marker", "add", marker] =>
       layout.action_field.is_cell_for(layout.markers.add, spelled(marker))
     ["marker", "change", marker] =>
@@ -32,11 +33,16 @@ pub spec fn is_obeyed(words: [List<u8>], layout: Layout) -> Bool {
   }
 }
 
+pub spec fn is_keys_line(words: [List<u8>]) -> Bool { words is ["keys", _] }
+
 pub spec fn is_ignored(line: Str) -> Bool { line.is_blank() or line.trim().starts_with("#") }
 
-// The layout does what every line says, and has no field that they don't give it.
+// The layout does what every line says, and has no field that they don't give it. Unless one
+// lists the keys, they're the digits.
 pub spec fn is_layout_in(layout: Layout, lines: [Str]) -> Bool {
   (every line in lines { is_ignored(line) or is_obeyed(line.word_list(), layout) })
+    and (layout.keys == "0123456789".bytes
+      or any line in lines { not is_ignored(line) and is_keys_line(line.word_list()) })
     and every field in layout.fields + [layout.action_field] {
       any line in lines {
         not is_ignored(line) and is_line_for(line.word_list(), field)

@@ -7,7 +7,7 @@ import ./layout_file
 import ./layout_rules { is_layout_in }
 import ./leavers
 import ./mistake { Mistake }
-import ./roster { Roster }
+import ./roster { Role, Roster }
 import ./roster_file
 import ./roster_rules { is_roster_in, is_valid_roster }
 import ./summary
@@ -41,10 +41,10 @@ spec fn is_layout_from(layout: Layout, file: cli.File) -> Bool {
   }
 }
 
-spec fn is_roster_from(roster: Roster, file: cli.File, layout: Layout) -> Bool {
+spec fn is_roster_from(roster: Roster, file: cli.File, layout: Layout, role: Role) -> Bool {
   any io.read(path, _) returned bytes {
     path == file.path()
-      and is_valid_roster(bytes.utf8_lossy(), layout)
+      and is_valid_roster(bytes.utf8_lossy(), layout, role)
       and is_roster_in(roster, bytes.utf8_lossy(), layout)
   }
 }
@@ -67,10 +67,17 @@ claim before save(out, bytes) {
       and any update_file.between(before, after, layout) returned file {
         bytes == file.bytes
           and is_layout_from(layout, options.layout)
-          and is_roster_from(before, options.old_roster, layout)
-          and is_roster_from(after, options.new_roster, layout)
+          and is_roster_from(before, options.old_roster, layout, :old_roster)
+          and is_roster_from(after, options.new_roster, layout, :new_roster)
           and leavers.are_allowed(before, after, options.leavers)
       }
+  }
+}
+
+// No add or change carries a code that the keypad can't type.
+claim before save(_, bytes) {
+  any update_file.between(_, _, layout) returned file {
+    bytes == file.bytes and update_file.can_all_be_typed(file.updates, layout)
   }
 }
 
@@ -89,11 +96,12 @@ fn read_layout(file: cli.File) -> Layout {
   layout_file.parse(text) catch mistake { fail Failure.refused("{file.path()}", [mistake]) }
 }
 
-fn read_roster(file: cli.File, layout: Layout) -> Roster {
+fn read_roster(file: cli.File, layout: Layout, role: Role) -> Roster {
   claim if succeeds { layout.describes_all(result) }
+  claim if succeeds and role is :new_roster { layout.can_type_all(result) }
 
   text = read_text(file)
-  roster_file.parse(text, layout) catch mistakes {
+  roster_file.parse(text, layout, role) catch mistakes {
     fail Failure.refused("{file.path()}", mistakes.all)
   }
 }
@@ -125,8 +133,8 @@ fn save(out: Path, bytes: [u8]) {
 fn run(options: Options) {
   check_out_is_not_an_input(options)
   layout = read_layout(options.layout)
-  before = read_roster(options.old_roster, layout)
-  after = read_roster(options.new_roster, layout)
+  before = read_roster(options.old_roster, layout, :old_roster)
+  after = read_roster(options.new_roster, layout, :new_roster)
   leavers.check(before, after, options.leavers) catch mistakes {
     fail Failure.refused("{options.new_roster.path()}", mistakes.all)
   }

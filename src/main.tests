@@ -290,8 +290,8 @@ test "files that can't be read or written, and a wrong command line" with scenar
 test "random layouts and rosters give what a plain model expects" (seed: u64) with scenarios {
   var rng = random.new(seed)
   format = model.random_format(edit rng)
-  before = model.random_roster(edit rng, format)
-  after = model.random_roster(edit rng, format)
+  before = model.random_roster(edit rng, format, is_new: false)
+  after = model.random_roster(edit rng, format, is_new: true)
   with_tool(() => {
     write_file("layout", format.text())
     write_file("old.csv", before.text)

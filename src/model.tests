@@ -11,7 +11,7 @@ fn Column.padded(self, value: Str) -> Text {
 
 fn Column.cell_in(self, record: Str) -> Text { record[@start..@start + @width] }
 
-pub type Format { columns: List<Column>, length: Size, ending: (Text, Text) }
+pub type Format { columns: List<Column>, length: Size, ending: (Text, Text), keys: Text? }
 
 fn pick(edit rng: Rng, choices: [Str]) -> Text { choices[rng.below(choices.size)] }
 
@@ -28,7 +28,8 @@ pub fn random_format(edit rng: Rng) -> Format {
 
   rng.shuffle(edit columns)
   endings: List<(Text, Text)> = [("crlf", "\r\n"), ("lf", "\n"), ("cr", "\r"), ("nothing", "")]
-  Format { columns, length: end + rng.below(3), ending: endings[rng.below(4)] }
+  keys: Text? = if rng.below(2) == 0 { none } else { "123456789A" }
+  Format { columns, length: end + rng.below(3), ending: endings[rng.below(4)], keys }
 }
 
 pub fn Format.text(self) -> Text {
@@ -39,6 +40,7 @@ pub fn Format.text(self) -> Text {
     text.add("field {column.name} {column.start + 1}-{column.start + column.width} {side} {pad}\n")
   }
 
+  if @keys is some(keys) { text.add("keys {keys}\n") }
   text + "length {@length}\nmarker change CH\n"
 }
 
@@ -60,6 +62,7 @@ fn Format.record(self, values: Map<Text, Text>) -> Text {
 pub type RosterFile {
   pub readonly text: Text,
   pub readonly complaints: List<Text> = [],
+  is_new: Bool,
   tenants: List<Map<Text, Text>> = [],
   first_lines: Map<(Text, Text), Int> = Map(),
 }
@@ -117,6 +120,11 @@ fn RosterFile.add_row(
   }
 
   var damage = List<Text>()
+  keys = format.keys else "0123456789"
+  if @is_new and values["code"].chars.any(char => not keys.chars.has(char)) {
+    damage.push("the code has a character that isn't on the keypad")
+  }
+
   if ending == "" and header.last() != "note" {
     damage.push("the file may be cut short, so end it with a line break if it's whole")
   }
@@ -130,7 +138,8 @@ fn RosterFile.add_row(
       cells = ["5\" pipe"]
       "an unquoted cell contains a quote"
     }
-    else => @judge(values, line, format) else damage.first()
+    else => @judge(values, line, format)
+      else if damage.is_empty() { none } else { some(damage.join(", and ")) }
   }
 
   if complaint is some(message) { @complaints.push("{line}: {message}") }
@@ -139,14 +148,18 @@ fn RosterFile.add_row(
 }
 
 // Deals six codes to some of six tenants. One roster in three is careless, and may have bad rows.
-pub fn random_roster(edit rng: Rng, format: Format) -> RosterFile {
+pub fn random_roster(edit rng: Rng, format: Format, is_new: Bool) -> RosterFile {
   var header: List<Text> = ["tenant", "code", "name", "note"]
   var ids = "123456".char_list(), codes = "123456".char_list()
   rng.shuffle(edit header)
   rng.shuffle(edit ids)
   rng.shuffle(edit codes)
   is_careless = rng.below(3) == 0
-  var file = RosterFile { text: pick(edit rng, ["", "\u{feff}", ",\n"]) + header.join(",") + "\n" }
+  var file = RosterFile {
+    text: pick(edit rng, ["", "\u{feff}", ",\n"]) + header.join(",") + "\n",
+    is_new,
+  }
+
   for at, id in ids {
     if rng.below(6) == 0 { continue }
     var values = Map<Text, Text>()
@@ -158,6 +171,10 @@ pub fn random_roster(edit rng: Rng, format: Format) -> RosterFile {
     if is_careless and rng.below(2) == 0 {
       name = pick(edit rng, ["tenant", "code", "name"])
       values[name] = pick(edit rng, ["", "1", "01", "10", "91", "091", "910", "9876", "987654"])
+    }
+
+    if rng.below(24) == 0 {
+      values["code"] = pick(edit rng, ["A", "a", "#", "0"]) + "{codes[at]}"
     }
 
     file.add_row(edit rng, values, header, format, is_careless, is_last: at == ids.size - 1)

@@ -10,6 +10,9 @@ pub fn id_text(id: Id) -> Text { id.trim().utf8_lossy() }
 // `row` is the tenant's whole record, apart from the marker and the line ending.
 pub data Tenant { id: Id, code: Code, row: List<u8> }
 
+// The old roster is what the controller holds, and the new one is what it should hold.
+pub type Role = old_roster | new_roster
+
 pub type Roster { pub readonly tenants: Map<Id, Tenant>, pub readonly holders: Map<Code, Id> }
   // Each code has one holder, so no two tenants can have the same one.
   claim every id, tenant in @tenants { tenant.id == id and @holders.get(tenant.code) == id }

@@ -2,10 +2,10 @@
 import ./field { Field }
 import ./layout { Layout, code_name, id_name }
 import ./mistake { Mistake, Mistakes }
-import ./roster { Code, Id, Roster, Tenant }
+import ./roster { Code, Id, Role, Roster, Tenant }
 import ./roster_rules {
   bad_lines, has_good_values, has_rows_inside, is_good_header, is_good_row, is_roster_in,
-  is_tenant_in, is_valid_roster, key_in, names_in, uses_last_column, value_in,
+  is_tenant_in, is_valid_roster, key_in, names_in, suits_keypad, uses_last_column, value_in,
 }
 import ./sheet { Row }
 
@@ -23,6 +23,7 @@ const joined_rows =
   "a quoted cell takes in the rows below it, so remove its quotes or its line breaks"
 
 const cut_short = "the file may be cut short, so end it with a line break if it's whole"
+const off_keypad = "the code has a character that isn't on the keypad"
 
 fn refuse(row: Row, message: Str) -> never { fail Mistake { line: row.line, message } }
 
@@ -67,12 +68,16 @@ fn Header.new(row: Row, layout: Layout) -> Header {
   Header { names, columns }
 }
 
+fn Header.value(self, row: Row, field: Field) -> Str {
+  at = @names.find(field.name) else panic("the header has a column for each field")
+  row.cells[at].trim()
+}
+
 // Returns true if the row has one of the headings in place of a value for this field.
 fn Header.is_echoed_by(self, row: Row, field: Field) -> Bool {
   claim result == @bytes().has(value_in(row.bytes(), @bytes(), field).lower_ascii())
 
-  at = @names.find(field.name) else panic("the header has a column for each field")
-  @names.has(row.cells[at].trim().lower_ascii())
+  @names.has(@value(row, field).lower_ascii())
 }
 
 fn Header.tenant(self, row: Row, layout: Layout) -> Tenant {
@@ -104,19 +109,28 @@ fn Header.tenant(self, row: Row, layout: Layout) -> Tenant {
   layout.tenant(values) catch bad { refuse(row, "the {bad.name} {bad.misfit}") }
 }
 
-fn Header.may_be_cut_short(self, row: Row, layout: Layout) -> Bool {
-  claim result == (row.is_unended and uses_last_column(@bytes(), layout))
+// Looks for signs of a damaged export, in a row that has no other mistake.
+fn Header.check_is_undamaged(self, row: Row, layout: Layout, role: Role) {
+  claim succeeds
+    == (suits_keypad(row.bytes(), @bytes(), layout, role)
+      and not (row.is_unended and uses_last_column(@bytes(), layout)))
+  claim if fails Mistake(mistake) { mistake.line == row.line }
 
-  row.is_unended and layout.fields.any(field => @names.last() == field.name)
+  may_be_cut = row.is_unended and layout.fields.any(field => @names.last() == field.name)
+  is_off_keypad = role is :new_roster
+    and not @value(row, layout.code_field).bytes.all(byte => layout.keys.has(byte))
+  if may_be_cut and is_off_keypad { refuse(row, "{off_keypad}, and {cut_short}") }
+  if may_be_cut { refuse(row, cut_short) }
+  if is_off_keypad { refuse(row, off_keypad) }
 }
 
 // Returns none if any row is bad.
-fn collect(rows: [Row], header: Header, layout: Layout) -> Roster? {
+fn collect(rows: [Row], header: Header, layout: Layout, role: Role) -> Roster? {
   proved require header.is_for(layout)
   spec cells = rows.map(row => row.bytes())
   claim (result is not none) == every at, row in rows {
     row.flaw is none
-      and is_good_row(cells, at, header.bytes(), layout)
+      and is_good_row(cells, at, header.bytes(), layout, role)
       and not (row.is_unended and uses_last_column(header.bytes(), layout))
   }
 
@@ -137,13 +151,13 @@ fn collect(rows: [Row], header: Header, layout: Layout) -> Roster? {
 
     invariant every done in 0..at {
       rows[done].flaw is none
-        and is_good_row(cells, done, header.bytes(), layout)
+        and is_good_row(cells, done, header.bytes(), layout, role)
         and not (rows[done].is_unended and uses_last_column(header.bytes(), layout))
     }
 
     tenant = header.tenant(row, layout) catch _ { return none }
     if roster.tenants.has(tenant.id) or roster.holders.has(tenant.code) { return none }
-    if header.may_be_cut_short(row, layout) { return none }
+    header.check_is_undamaged(row, layout, role) catch _ { return none }
     roster.put(tenant)
   }
 
@@ -169,14 +183,16 @@ fn earlier_line(edit first_lines: Map<List<u8>, Size>, key: List<u8>?, line: Siz
 }
 
 // Lists every bad row, so that they can all be mended at once.
-fn find_mistakes(rows: [Row], header: Header, layout: Layout) -> List<Mistake> {
+fn find_mistakes(rows: [Row], header: Header, layout: Layout, role: Role) -> List<Mistake> {
   proved require header.is_for(layout)
-  claim result.map(mistake => mistake.line) == bad_lines(rows, rows.size, header.bytes(), layout)
+  claim result.map(mistake => mistake.line)
+    == bad_lines(rows, rows.size, header.bytes(), layout, role)
 
   var id_lines = Map<Id, Size>(), code_lines = Map<Code, Size>(), mistakes = List<Mistake>()
   spec cells = rows.map(row => row.bytes())
   for at, row in rows {
-    invariant mistakes.map(mistake => mistake.line) == bad_lines(rows, at, header.bytes(), layout)
+    invariant mistakes.map(mistake => mistake.line)
+      == bad_lines(rows, at, header.bytes(), layout, role)
     invariant every id: Id {
       id_lines.has(id)
         == any done in 0..at { key_in(cells[done], header.bytes(), layout.id_field) == id }
@@ -194,7 +210,7 @@ fn find_mistakes(rows: [Row], header: Header, layout: Layout) -> List<Mistake> {
       _ = header.tenant(row, layout)
       if same_id is some(line) { refuse(row, "the tenant is the same as on line {line}") }
       if same_code is some(line) { refuse(row, "the code is the same as on line {line}") }
-      if header.may_be_cut_short(row, layout) { refuse(row, cut_short) }
+      header.check_is_undamaged(row, layout, role)
     } catch mistake {
       mistakes.push(mistake)
     }
@@ -203,11 +219,13 @@ fn find_mistakes(rows: [Row], header: Header, layout: Layout) -> List<Mistake> {
   mistakes
 }
 
-pub fn parse(text: Str, layout: Layout) -> Roster {
-  claim succeeds == is_valid_roster(text, layout)
+pub fn parse(text: Str, layout: Layout, role: Role) -> Roster {
+  claim succeeds == is_valid_roster(text, layout, role)
   claim if succeeds {
     is_roster_in(result, text, layout) and layout.describes_all(result)
   }
+
+  claim if succeeds and role is :new_roster { layout.can_type_all(result) }
 
   // Once there's a good header, the mistakes are those of the bad rows: one for each, in order.
   claim if fails Mistakes(found) and sheet.read(text) returns rows {
@@ -216,13 +234,13 @@ pub fn parse(text: Str, layout: Layout) -> Roster {
           and first.flaw is none
           and is_good_header(first.bytes(), layout) {
             found.all.map(mistake => mistake.line)
-              == bad_lines(rows[1..], rows.size - 1, names_in(first.bytes()), layout)
+              == bad_lines(rows[1..], rows.size - 1, names_in(first.bytes()), layout, role)
           }
   }
 
   rows = sheet.read(text)
   first = rows.first() else Row { line: 1, cells: [] }
   header = Header(first, layout) catch mistake { fail Mistakes { all: [mistake] } }
-  collect(rows[1..], header, layout)
-    else fail Mistakes { all: find_mistakes(rows[1..], header, layout) }
+  collect(rows[1..], header, layout, role)
+    else fail Mistakes { all: find_mistakes(rows[1..], header, layout, role) }
 }

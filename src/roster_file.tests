@@ -2,8 +2,9 @@ import random
 import ./layout_file
 import ./samples { layout_text }
 
-fn rows_of(text: Str) -> List<Text> {
-  parse(text, layout_file.parse(layout_text)).tenants.map((_, tenant) => tenant.row.utf8_lossy())
+fn rows_of(text: Str, layout_source: Str = layout_text) -> List<Text> {
+  parse(text, layout_file.parse(layout_source), :new_roster).tenants
+    .map((_, tenant) => tenant.row.utf8_lossy())
 }
 
 fn complaints(text: Str) -> List<Text> {
@@ -118,8 +119,10 @@ test "a cell may run over several lines, unless they look like rows" {
 }
 
 test "a value may be the same as a heading" {
-  expect rows_of("tenant,code,name,role,opens by,\n7,name,Tenant,tenant,code,\n")
-    == [" 007 name Tenant"]
+  expect rows_of(
+    "tenant,code,name,role,opens by,\n7,name,Tenant,tenant,code,\n",
+    "keys aemn\n{layout_text}",
+  ) == [" 007 name Tenant"]
 }
 
 test "a stray quote in the header can't take in every row" {
@@ -157,7 +160,7 @@ test "two rosters in one file are refused where the second starts" (seed: u64) {
     text.add("{headings.join(",")}\n{number},{number},{number},{number}\n")
   }
 
-  expect parse(text, layout_file.parse(roomy)) fails Mistakes {
+  expect parse(text, layout_file.parse(roomy), :new_roster) fails Mistakes {
     all: [Mistake { line: 3, message: "this row is a second header" }],
   }
 }
@@ -200,4 +203,19 @@ test "wherever a roster is cut, each tenant who's read from it is whole" (seed: 
     rows = rows_of(text[..size]) catch _ { continue }
     expect rows == whole[..rows.size]
   }
+}
+
+test "a code that can't be typed is reported with the other bad rows, and hides no other mistake" {
+  expect complaints(
+    "tenant,code,name\n1,#N/A,a\n2,#N/A,b\n1,x,c\n4,4.8E+5,d\n5,é,e\n6,1 2,f\n7,-7,g"
+  )
+    == [
+      "2: {off_keypad}",
+      "3: the code is the same as on line 2",
+      "4: the tenant is the same as on line 2",
+      "5: the code has 6 characters, but its field has room for 4",
+      "6: the code has a character that isn't printable ASCII",
+      "7: {off_keypad}",
+      "8: {off_keypad}, and {cut_short}",
+    ]
 }

@@ -2,7 +2,7 @@
 // these terms, which use none of its code. A row is the bytes of its cells.
 import ./field { Field }
 import ./layout { Layout }
-import ./roster { Roster, Tenant }
+import ./roster { Role, Roster, Tenant }
 import ./sheet { Row, filled_rows, is_csv, stops_in_row }
 
 pub spec fn names_in(header: [List<u8>]) -> List<List<u8>> {
@@ -71,15 +71,23 @@ pub spec fn is_repeat(rows: [List<List<u8>>], at: Int, names: [List<u8>], field:
     and any earlier in 0..at { key_in(rows[earlier], names, field) == key }
 }
 
+// The controller may already hold a code that can't be typed, and it has to be possible to replace
+// it.
+pub spec fn suits_keypad(row: [List<u8>], names: [List<u8>], layout: Layout, role: Role) -> Bool {
+  role is :old_roster or layout.has_keys_for(value_in(row, names, layout.code_field))
+}
+
 // `rows` are those below the header.
 pub spec fn is_good_row(
   rows: [List<List<u8>>],
   at: Int,
   names: [List<u8>],
   layout: Layout,
+  role: Role,
 ) -> Bool {
   0 <= at < rows.size
     and has_good_values(rows[at], names, layout)
+    and suits_keypad(rows[at], names, layout, role)
     and not is_repeat(rows, at, names, layout.id_field)
     and not is_repeat(rows, at, names, layout.code_field)
 }
@@ -90,26 +98,32 @@ pub spec fn uses_last_column(names: [List<u8>], layout: Layout) -> Bool {
 }
 
 // The lines of the bad rows, among the first `count` below the header.
-pub spec fn bad_lines(rows: [Row], count: Int, names: [List<u8>], layout: Layout) -> List<Int?> {
+pub spec fn bad_lines(
+  rows: [Row],
+  count: Int,
+  names: [List<u8>],
+  layout: Layout,
+  role: Role,
+) -> List<Int?> {
   decreases count
 
   if count <= 0 or count > rows.size { return [] }
-  earlier = bad_lines(rows, count - 1, names, layout)
+  earlier = bad_lines(rows, count - 1, names, layout, role)
   last = rows[count - 1]
   is_good = last.flaw is none
-    and is_good_row(rows.map(row => row.bytes()), count - 1, names, layout)
+    and is_good_row(rows.map(row => row.bytes()), count - 1, names, layout, role)
     and not (last.is_unended and uses_last_column(names, layout))
   if is_good { earlier } else { earlier + [some(last.line)] }
 }
 
-pub spec fn is_valid_roster(text: [u8], layout: Layout) -> Bool {
+pub spec fn is_valid_roster(text: [u8], layout: Layout, role: Role) -> Bool {
   rows = filled_rows(text)
   header = rows.first() else return false
   names = names_in(header)
   is_csv(text)
     and is_good_header(header, layout)
     and not (rows.size > 1 and stops_in_row(text) and uses_last_column(names, layout))
-    and every at in 0..rows.size - 1 { is_good_row(rows[1..], at, names, layout) }
+    and every at in 0..rows.size - 1 { is_good_row(rows[1..], at, names, layout, role) }
 }
 
 // Each field of the tenant's entry has the row's value from the column of that name.

@@ -46,6 +46,12 @@ pub spec fn spells(bytes: [u8], updates: [Update], layout: Layout) -> Bool {
     and spells(bytes[..start], updates[..updates.size - 1], layout)
 }
 
+pub spec fn can_all_be_typed(updates: [Update], layout: Layout) -> Bool {
+  every update in updates {
+    update.action is :remove or layout.can_type(update.tenant.code)
+  }
+}
+
 fn record_of(update: Update, layout: Layout) -> List<u8> {
   proved require layout.describes(update.tenant)
   claim is_record_of(result, update, layout)
@@ -60,6 +66,7 @@ pub fn between(before: Roster, after: Roster, layout: Layout) -> UpdateFile {
   proved require layout.describes_all(before) and layout.describes_all(after)
   claim is_right_plan(before, after, result.updates)
   claim spells(result.bytes, result.updates, layout)
+  claim if layout.can_type_all(after) { can_all_be_typed(result.updates, layout) }
 
   updates = plan.updates_between(before, after)
   var bytes = List<u8>()

@@ -4,8 +4,8 @@ import ./samples { layout_text }
 
 fn written(before: Str, after: Str, layout_source: Str = layout_text) -> Text {
   layout = layout_file.parse(layout_source)
-  old_roster = roster_file.parse("tenant,code,name\n{before}\n", layout)
-  new_roster = roster_file.parse("tenant,code,name\n{after}\n", layout)
+  old_roster = roster_file.parse("tenant,code,name\n{before}\n", layout, :old_roster)
+  new_roster = roster_file.parse("tenant,code,name\n{after}\n", layout, :new_roster)
   between(old_roster, new_roster, layout).bytes.utf8_lossy()
 }
 
@@ -16,6 +16,10 @@ test "a remove carries the old values, and an add or a change the new ones" {
     A003 0022 Cy....
 
     """
+}
+
+test "an old code that can't be typed can be replaced or removed" {
+  expect written("1,#N/A,Ann\n2,4E+5,Bo", "1,11,Ann") == "D002 4E+5 Bo....\nC001 0011 Ann...\n"
 }
 
 test "a difference that padding hides needs no record" {
@@ -63,8 +67,8 @@ test "damaged input is refused, or gives whole records" (
   texts[Int(input)] = bytes.utf8_lossy()
 
   layout = layout_file.parse(texts[2]) catch _ { return }
-  before = roster_file.parse(texts[0], layout) catch _ { return }
-  after = roster_file.parse(texts[1], layout) catch _ { return }
+  before = roster_file.parse(texts[0], layout, :old_roster) catch _ { return }
+  after = roster_file.parse(texts[1], layout, :new_roster) catch _ { return }
   file = between(before, after, layout)
   records = file.bytes.utf8_lossy().lines()
   expect records.size == file.updates.size and records.all(record => record.size == layout.length)
