@@ -69,6 +69,13 @@ test "columns count up from 1" {
   expect complaint("2-4", "4-2") == "9: the columns 4-2 run backward"
 }
 
+test "a record has at most 10000 columns" {
+  expect complaint("length 16", "length 10000") == "accepted"
+  number = each("40000000", "10001", "4294967296", "99999999999999999999", "0")
+  expect complaint("length 16", "length {number}")
+    == "2: expected a number from 1 to 10000, but found \"{number}\""
+}
+
 test "each setting is given exactly once" {
   expect complaint("length 16", "") == `there's no "length" line`
   expect complaint("ending lf", "") == `there's no "ending" line`
