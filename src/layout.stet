@@ -8,6 +8,10 @@ pub const action_name = "action"
 pub const id_name = "tenant"
 pub const code_name = "code"
 
+// Every tenant is held as a whole record, so a mistyped length could use up the memory.
+pub const max_length = 10_000
+pub type Length = Int where 1 <= it <= max_length
+
 pub table LineEnding | text: Str {
   crlf               | "\r\n"
   lf                 | "\n"
@@ -27,7 +31,7 @@ pub fn Markers.of(self, action: Action) -> [u8] {
 
 // `fields` are those that a roster fills, so they leave out the action. `markers` are padded.
 pub type Layout {
-  pub readonly length: Size,
+  pub readonly length: Length,
   pub readonly line_ending: LineEnding,
   pub readonly markers: Markers,
   pub readonly action_field: Field,
@@ -126,7 +130,7 @@ fn padded_marker(field: Field, markers: Markers, action: Action) -> List<u8> {
 }
 
 pub fn Layout.new(
-  length: Size,
+  length: Length,
   line_ending: LineEnding,
   markers: Markers,
   all_fields: [Field],
