@@ -8,8 +8,7 @@
   wrong guess would shift the fields after it. So a value such as José stops the run.
 - **What if the old roster already has a duplicated code, or a value that's too wide?** We stop, as
   for the new one, since we can't know what the controller holds.
-- **How long can a record be?** The spec gives no limit, so a mistyped length is obeyed, and one in
-  the billions can use up the memory before anything is written.
+None.
 
 ## Rules that must always hold
 1. After every single record, no code belongs to two tenants.

@@ -49,7 +49,7 @@ Each line is one setting, and only `keys` has a default. A line that starts with
 
 | Line | What it says |
 |-|-|
-| `length 40` | The columns in a record, without its ending. Those in no field are spaces. |
+| `length 40` | The columns in a record, without its ending, up to 10000. Those in no field are spaces. |
 | `ending crlf` | What follows each record: `crlf`, `lf`, `cr` or `nothing`. |
 | `marker add A` | What goes in the `action` field. There's one each for `add`, `change` and `remove`. |
 | `field code 9-14 right 0` | A field's name, its columns (counted from 1, and `9` for just one), the side that the value is on, and the character that pads it. |

@@ -1,14 +1,14 @@
 // Reads a layout file. README.md describes its syntax.
 import ./controller { Action }
 import ./field { Alignment, Field }
-import ./layout { Layout, LineEnding, Markers }
+import ./layout { Layout, Length, LineEnding, Markers, max_length }
 import ./layout_rules { is_ignored, is_keys_line, is_layout_in, is_line_for, spelled }
 import ./mistake { Mistake }
 
 // What the lines so far have said. Only the keys have a default, since a wrong guess at any other
 // setting would go unnoticed until it reached the controller.
 type Draft {
-  length: Size? = none,
+  length: Length? = none,
   line_ending: LineEnding? = none,
   markers: Map<Action, Text> = Map(),
   fields: List<Field> = [],
@@ -39,12 +39,11 @@ fn literal(word: Str) -> Str {
   if word == "space" { " " } else { word }
 }
 
-fn parse_column(word: Str) -> Size {
-  if word.parse_digits(10) is some(number) and 1 <= number <= u32.max_value() {
-    return Size(number)
-  }
+fn parse_column(word: Str, limit: u32 = u32.max_value()) -> Size {
+  claim if succeeds { 1 <= result <= limit }
 
-  refuse("expected a number from 1 to {u32.max_value()}, but found \"{word}\"")
+  if word.parse_digits(10) is some(number) and 1 <= number <= limit { return Size(number) }
+  refuse("expected a number from 1 to {limit}, but found \"{word}\"")
 }
 
 fn parse_field(name: Str, columns: Str, side: Str, padding: Str) -> Field {
@@ -84,7 +83,7 @@ fn Draft.read_line(edit self, line: Str) {
   match line.words().list() {
     ["length", number] => {
       if @length is not none { refuse("the length is given twice") }
-      @length = parse_column(number)
+      @length = parse_column(number, max_length)
     }
     ["ending", name] => {
       if @line_ending is not none { refuse("the ending is given twice") }
