@@ -147,6 +147,9 @@ pub fn parse(text: Str) -> Layout {
       }
     }
 
+    invariant draft.keys is none
+      or any done in lines[..index] { not is_ignored(done) and is_keys_line(done.word_list()) }
+
     if line.is_blank() or line.trim().starts_with("#") { continue }
     draft.read_line(line) catch bad { fail Mistake { line: index + 1, message: bad.message } }
   }

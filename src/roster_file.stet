@@ -239,6 +239,11 @@ pub fn parse(text: Str, layout: Layout, role: Role) -> Roster {
   }
 
   rows = sheet.read(text)
+  prove if sheet.is_csv(text) and rows.size > 1 {
+    rows[1..].map(row => row.bytes()) == sheet.filled_rows(text)[1..]
+      and rows[1..][rows.size - 2].is_unended == sheet.stops_in_row(text)
+  }
+
   first = rows.first() else Row { line: 1, cells: [] }
   header = Header(first, layout) catch mistake { fail Mistakes { all: [mistake] } }
   collect(rows[1..], header, layout, role)

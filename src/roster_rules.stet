@@ -74,6 +74,8 @@ pub spec fn is_repeat(rows: [List<List<u8>>], at: Int, names: [List<u8>], field:
 // The controller may already hold a code that can't be typed, and it has to be possible to replace
 // it.
 pub spec fn suits_keypad(row: [List<u8>], names: [List<u8>], layout: Layout, role: Role) -> Bool {
+  opaque
+
   role is :old_roster or layout.has_keys_for(value_in(row, names, layout.code_field))
 }
 
@@ -94,6 +96,8 @@ pub spec fn is_good_row(
 
 // If so, a row with no line break after it may have lost the end of a value that's sent.
 pub spec fn uses_last_column(names: [List<u8>], layout: Layout) -> Bool {
+  opaque
+
   any field in layout.fields { names.last() == field.name.bytes }
 }
 

@@ -65,6 +65,14 @@ fn read_to_flaw(text: Str, lines_before: Size, edit rows: List<Row>) -> Size? {
     invariant rows.map(row => row.bytes())
         + csv.table_of(reader.remaining(), ',').filter(row => is_filled(row))
       == (old rows).map(row => row.bytes()) + filled_rows(text)
+    invariant not was_filled or rows.size > (old rows).size
+    invariant text.ends_with("\n")
+      or stops_in_row(text)
+        == if csv.table_of(reader.remaining(), ',').last() is some(last) {
+          is_filled(last)
+        } else {
+          was_filled
+        }
 
     has_row = reader.next() catch error {
       rows.push(Row { line: lines_before + reader.line, cells: [], flaw: error.kind })
