@@ -253,6 +253,79 @@ test "a new code gets through just if the keypad can type it" (seed: u64) with s
   })
 }
 
+// Gives tenant 101 the code 500001, and so on.
+fn numbered_rows(first: Int, last: Int) -> Text {
+  var rows = ""
+  for number in first..=last { rows.add("{100 + number},{500_000 + number}\n") }
+  rows
+}
+
+test "a controller that has only ids and codes, on each side of each limit" with scenarios {
+  (head, five) = ("tenant,code\n", numbered_rows(1, 5))
+  (whole, damaged) = ("101,234200\n102,481516\n", "101,#N/A\n102,4.8E+5\n")
+  swapped = "101,500002\n102,500001\n{numbered_rows(3, 27)}"
+  with_tool(() => {
+    expect_run(numbered_rows(1, 29), head + numbered_rows(1, 26), 1, "3 of 29 tenants")
+    expect_run(
+      numbered_rows(1, 30),
+      head + swapped,
+      0,
+      "wrote 6 records (1 add, 1 change, 4 removes)",
+    )
+    expect_run(
+      five,
+      "tenant,code,note\n101,500001,paid",
+      0,
+      "wrote 4 records (0 adds, 0 changes, 4 removes)",
+      " --leavers 4",
+    )
+    expect_run(five, head + numbered_rows(1, 4), 1, "--leavers 1", " --leavers 2")
+    expect_run(whole, "{head}101,234200\n102,48", 1, "cut short")
+    expect_run(whole, head + damaged, 1, "keypad")
+    expect_run(
+      damaged,
+      "{head}101,12AB\n",
+      0,
+      "wrote 2 records (0 adds, 1 change, 1 remove)",
+      settings: "length 10000\nkeys 0123456789ABCD",
+    )
+    expect_run(
+      numbered_rows(1, 1),
+      head + numbered_rows(1, 2),
+      1,
+      "10000",
+      settings: "length 10001",
+    )
+  })
+}
+
+fn expect_run(
+  old_rows: Str,
+  new_file: Str,
+  exit_code: Int,
+  message: Str,
+  option: Str = "",
+  settings: Str = "length 14",
+) {
+  write_file("old.csv", "tenant,code\n{old_rows}")
+  write_file("new.csv", new_file)
+  write_file(
+    "layout",
+    """
+      {settings}
+      ending lf
+      marker add A
+      marker change C
+      marker remove D
+      field action 1-1 left space
+      field tenant 3-7 right 0
+      field code 9-14 right 0
+      """,
+  )
+  result = run_command(command + option)
+  expect result.exit_code == exit_code and result.stdout == "" and result.stderr.contains(message)
+}
+
 test "a bad layout stops the run" with scenarios {
   with_tool(() => {
     write_file("layout", layout_text.replace("2-4", "2-6"))

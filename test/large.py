@@ -25,12 +25,12 @@ def write_roster(name, roster):
         file.writelines(f"{unit},{tenant},{code}\n" for tenant, (code, unit) in roster.items())
 
 
-def check(old, new):
+def check(old, new, *options):
     """Checks the rules after every record, and returns how many records there were."""
     write_roster("old.csv", old)
     write_roster("new.csv", new)
     command = [os.environ["PROGRAM"], "old.csv", "new.csv", "layout", "--out", "updates"]
-    subprocess.run(command, check=True, capture_output=True, timeout=60)
+    subprocess.run([*command, *options], check=True, capture_output=True, timeout=60)
     with open("updates", newline="") as file:
         updates = file.read()
     assert len(updates) % RECORD_LENGTH == 0
@@ -54,8 +54,8 @@ def check(old, new):
     return len(updates) // RECORD_LENGTH
 
 
-def check_refused(rows, bad_lines):
-    """Checks that exactly these lines are reported, and that the earlier file is left alone."""
+def refusal(rows):
+    """Checks that the run stops and leaves the earlier file alone, and returns its messages."""
     with open("bad.csv", "w") as file:
         file.write("unit,tenant,code\n")
         file.writelines(f"{row}\n" for row in rows)
@@ -66,9 +66,13 @@ def check_refused(rows, bad_lines):
     assert result.returncode == 1
     *messages, last = result.stderr.splitlines()
     assert last == "gate-update: nothing was written"
-    assert [int(message.split(":")[2]) for message in messages] == list(bad_lines)
     with open("updates") as file:
         assert file.read() == "earlier"
+    return messages
+
+
+def check_refused(rows, bad_lines):
+    assert [int(message.split(":")[2]) for message in refusal(rows)] == list(bad_lines)
 
 
 def yard(code_for):
@@ -94,3 +98,9 @@ check(random_yard(rng), random_yard(rng))
 # Reading starts again after each stray quote, which mustn't make it slow.
 check_refused((f'"U,T{n},{n}' for n in range(TENANTS)), range(2, TENANTS + 2))
 check_refused((f"U,T{n},{n // 2}" for n in range(TENANTS)), range(3, TENANTS + 2, 2))
+check_refused((f"U,T{n},#{n}" for n in range(TENANTS)), range(2, TENANTS + 2))
+
+assert check(start, {}, "--leavers", str(TENANTS)) == TENANTS, "everyone leaves"
+*named, count, advice = refusal([])
+assert [message.split()[3] for message in named] == list(start)
+assert f" {TENANTS} of {TENANTS} tenants " in count and advice.endswith(f"--leavers {TENANTS}")
