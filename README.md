@@ -58,6 +58,15 @@ Each line is one setting, and only `keys` has a default. A line that starts with
 Write `space` for a padding or a marker that's a space. The fields `action`, `tenant` and `code` are
 required, and fields can't overlap.
 
+## What can't be noticed
+- **A few rows lost from NEW.** While the leavers are two or fewer, or at most a tenth of OLD, those
+  tenants are removed. If you know how many have left, give `--leavers` on every run.
+- **A new tenant's row lost from NEW.** They aren't added, and aren't a leaver either.
+- **Any rows lost from OLD.** Such a tenant is added again if they stay, and is never removed if they
+  left. The code that they hold can be given to somebody else.
+- **A value that's damaged but still valid,** such as a code that has lost a digit and still has a
+  line break after it.
+
 ## What's proved
 From the bytes that are read to the bytes that are saved, for any input:
 
@@ -67,10 +76,13 @@ From the bytes that are read to the bytes that are saved, for any input:
 - A roster is accepted if, and only if, it's valid CSV with one column for each field, every row is
   as long as the header, no row is a second header, no quoted cell looks as if it has rows inside
   it, every value is printable and fits its field, and no tenant or code is blank or appears twice.
+  Also, the last tenant's row has to end with a line break if the last column is used, and each code
+  in NEW may have only the keypad's keys.
 - If a roster with a good header is refused, there's one mistake for each bad row that was read, and
   none for a good one. Printing them is only tested.
 - The layout has the length, the ending, the markers and the fields that its file's lines give, and
-  no other field. Its fields don't overlap, and its markers differ.
+  no other field. Its fields don't overlap, and its markers differ. Its length is at most 10000, and
+  its keys are those of the `keys` line, or else the digits.
 
 **The order of the records**
 - After every record, no code belongs to two tenants, and after the last the controller holds
@@ -86,31 +98,37 @@ From the bytes that are read to the bytes that are saved, for any input:
 - The program saves at most once, and only the finished update file. That leads from the roster in
   OLD to the one in NEW, has the layout in LAYOUT, and goes to `--out`, once the system has said
   that `--out` is none of those three.
+- Nothing is saved if more than two tenants and more than a tenth of OLD leave, unless `--leavers`
+  gives their number. Nor is it if `--leavers` gives any other number.
+- Each add and change that's saved has a code that's made of the keypad's keys, and then padded. The
+  padding needn't be a key.
 - With a valid command line, it exits with 0 exactly when the save succeeded, and with 1 or 2
   exactly when it didn't try to save.
 
 The proofs assume that the controller starts with the old roster and finds a tenant by the `tenant`
 field. They compare values once they're padded, so in a field that's padded with zeros, 0123 and 123
-are one code. They can't tell that a roster was cut short. src/controller.stet is the controller's
-model, and src/roster_rules.stet and src/layout_rules.stet say what the input files mean. The proofs
-also rely on the claims of Stet's own libraries, such as its CSV reader, and don't rule out a panic
-or running out of memory.
+are one code. src/controller.stet is the controller's model, and src/roster_rules.stet and
+src/layout_rules.stet say what the input files mean. The proofs also rely on the claims of Stet's
+own libraries, such as its CSV reader, and don't rule out a panic or running out of memory.
 
 ## What's only tested
-- Which argument is which, that a valid layout file is accepted and an incomplete one isn't, the
-  bytes that each ending stands for, and that valid input does lead to a saved file.
+- Which argument is which, what `--leavers` takes as a number, that a valid layout file is accepted
+  and an incomplete or malformed one isn't, the bytes that each ending stands for, and that valid
+  input does lead to a saved file.
+- That wherever a roster is cut off, each tenant who's read from it has their whole values.
 - That the checks for a second header and for rows inside a cell catch two rosters in one file, and
   up to three stray quotes in rows of the right length. Also that an older encoding can't make a
   field match the wrong column.
-- The messages and the summary: their words, their line numbers, and that they show no code. So is
-  where reading picks up after a row that isn't valid CSV. The whole command is compared with a
+- The messages and the summary: their words, their line numbers, the leavers that they name and
+  count, and that they show no code. So is where reading picks up after a row that isn't valid CSV,
+  and that a missing last line break is still reported then. The whole command is compared with a
   plain model, on random layouts and rosters with and without mistakes.
 - That no file could be shorter, that only one staying tenant is locked out at a time, that leavers
   come first and circles last, and who breaks each circle. This is tried on every pair of rosters
   with up to four tenants and four codes, and on random larger ones.
 - That a crash, a power cut or a failing disk leaves the earlier update file or the whole new one,
   and that two runs at once don't mix their records.
-- The built program, on chains, circles, swaps and refused rosters of 200,000 tenants.
+- The built program, on chains, circles, swaps, leavers and refused rosters of 200,000 tenants.
 
 ## What's checked at run time
 Indexes, arithmetic and preconditions that the compiler couldn't prove safe. `stet check -v` lists
