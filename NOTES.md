@@ -1,13 +1,6 @@
 # Notes
 
 ## Open questions
-- **Does the controller tell code 0123 from 123 when the field is padded with zeros?** Both are
-  written as the same columns, so we take them to be one code, and two tenants can't have one each.
-  The same goes for tenant ids. If leading zeros matter at the keypad, pad codes with spaces.
-- **Can the controller take letters outside ASCII?** A column may be a byte or a character, and a
-  wrong guess would shift the fields after it. So a value such as José stops the run.
-- **What if the old roster already has a duplicated code, or a value that's too wide?** We stop, as
-  for the new one, since we can't know what the controller holds.
 None.
 
 ## Rules that must always hold
@@ -27,6 +20,9 @@ None.
 - An add or a change carries all of the tenant's new values, and a remove all of their old ones.
 - A difference in any field of the layout is a change. One that padding hides, or that's in a column
   the layout doesn't use, isn't.
+- Values that are equal once padded are one value. So under zero padding, two tenants can't have
+  0123 and 123 as their codes, or as their ids.
+- A duplicate or a value that's too wide stops the run in the old roster, as it does in the new.
 - Those who left are removed first, then chains are unwound, and circles come last. The member of a
   circle who's first in the new roster is the one who's removed and added back.
 - Equal rosters give an empty file. A roster with only its header is valid, and as the new roster it
@@ -47,8 +43,8 @@ None.
   mistake and isn't a duplicate. If it has both faults, its one message gives both.
 - The word after `keys` is taken letter by letter, even if it's `space`, and may repeat a key.
 - A tenant and a code can't be blank, though other values can.
-- Values, markers and padding are printable ASCII. A field's name and its column's heading are
-  UTF-8. Unused columns may be in any encoding that extends ASCII.
+- Values, markers and padding are printable ASCII, so José stops the run. A field's name and its
+  column's heading are UTF-8. Unused columns may be in any encoding that extends ASCII.
 - The three markers have to differ once they're padded. A column number has to fit in 32 bits.
 - Every bad row of the first bad roster is reported, once, by the line that it starts on. A bad
   header is reported alone. Messages never show a code.

@@ -62,8 +62,8 @@ required, and fields can't overlap.
 - **A few rows lost from NEW.** While the leavers are two or fewer, or at most a tenth of OLD, those
   tenants are removed. If you know how many have left, give `--leavers` on every run.
 - **A new tenant's row lost from NEW.** They aren't added, and aren't a leaver either.
-- **Any rows lost from OLD.** Such a tenant is added again if they stay, and is never removed if they
-  left. The code that they hold can be given to somebody else.
+- **Any rows lost from OLD.** Such a tenant is added again if they stay, and is never removed if
+  they left. The code that they hold can be given to somebody else.
 - **A value that's damaged but still valid,** such as a code that has lost a digit and still has a
   line break after it.
 
