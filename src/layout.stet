@@ -29,6 +29,9 @@ pub fn Markers.of(self, action: Action) -> [u8] {
   }
 }
 
+// Whether a tenant may have several rows, and the one field that those needn't agree in.
+pub type Units = one_row | all_alike | differing_in(name: Text)
+
 // `fields` are those that a roster fills, so they leave out the action. `markers` are padded.
 pub type Layout {
   pub readonly length: Length,
@@ -39,6 +42,7 @@ pub type Layout {
   pub readonly code_field: Field,
   pub readonly fields: List<Field>,
   pub readonly keys: List<u8>,  // Those on the keypad.
+  pub readonly units: Units,
 }
   claim @fields.has(@id_field) and @id_field.name == id_name
   claim @fields.has(@code_field) and @code_field.name == code_name
@@ -49,6 +53,7 @@ pub type Layout {
   claim every action: Action { is_printable(@markers.of(action)) }
   claim @markers.add != @markers.change and @markers.add != @markers.remove
   claim @markers.change != @markers.remove
+  claim can_vary(@units, @fields)
 
 pub spec fn is_apart(one: Field, other: Field) -> Bool {
   one.end <= other.start or other.end <= one.start
@@ -75,6 +80,14 @@ pub spec fn can_mark(field: Field, markers: Markers) -> Bool {
     and field.cell_for(markers.change) != field.cell_for(markers.remove)
 }
 
+pub spec fn can_vary(units: Units, fields: [Field]) -> Bool {
+  :differing_in(name) = units else return true
+  name != action_name
+    and name != id_name
+    and name != code_name
+    and any field in fields { field.name == name }
+}
+
 pub spec fn is_sound(length: Int, markers: Markers, all_fields: [Field]) -> Bool {
   are_apart(all_fields, length)
     and have_own_names(all_fields)
@@ -95,6 +108,8 @@ pub type Flaw =
   | overlap(first: Text, second: Text)
   | bad_marker(action: Action, misfit: Misfit)
   | same_markers
+  | fixed_field(name: Text)
+  | unknown_field(name: Text)
 
 Flaw is Shown {
   fn text(self) -> Text {
@@ -105,6 +120,8 @@ Flaw is Shown {
       :overlap(first, second) => "fields {first} and {second} overlap"
       :bad_marker(action, misfit) => "the marker for {action.name} {misfit}"
       :same_markers => "two of the markers are the same once they're padded"
+      :fixed_field(name) => "units can't name the {name}, since a tenant has only one"
+      :unknown_field(name) => "units names {name}, which isn't a field"
     }
   }
 }
@@ -129,19 +146,29 @@ fn padded_marker(field: Field, markers: Markers, action: Action) -> List<u8> {
   field.padded(markers.of(action)) catch misfit { fail Flaw.bad_marker(action, misfit) }
 }
 
+fn check_units(units: Units, fields: [Field]) {
+  claim succeeds == can_vary(units, fields)
+
+  :differing_in(name) = units else return
+  if name == action_name or name == id_name or name == code_name { fail Flaw.fixed_field(name) }
+  if not fields.any(field => field.name == name) { fail Flaw.unknown_field(name) }
+}
+
 pub fn Layout.new(
   length: Length,
   line_ending: LineEnding,
   markers: Markers,
   all_fields: [Field],
   keys: [u8],
+  units: Units = :one_row,
 ) -> Layout {
-  claim succeeds == is_sound(length, markers, all_fields)
+  claim succeeds == (is_sound(length, markers, all_fields) and can_vary(units, all_fields))
   claim if succeeds {
     result.length == length
       and result.line_ending == line_ending
       and result.has_fields(all_fields)
       and result.keys == keys
+      and result.units == units
   }
 
   claim if succeeds {
@@ -160,6 +187,7 @@ pub fn Layout.new(
   change = padded_marker(action_field, markers, :change)
   remove = padded_marker(action_field, markers, :remove)
   if add == change or add == remove or change == remove { fail Flaw.same_markers }
+  check_units(units, all_fields)
 
   Layout {
     length,
@@ -170,6 +198,7 @@ pub fn Layout.new(
     code_field,
     fields,
     keys,
+    units,
   }
 }
 

@@ -1,18 +1,21 @@
 // Reads a layout file. README.md describes its syntax.
 import ./controller { Action }
 import ./field { Alignment, Field }
-import ./layout { Layout, Length, LineEnding, Markers, max_length }
-import ./layout_rules { is_ignored, is_keys_line, is_layout_in, is_line_for, spelled }
+import ./layout { Layout, Length, LineEnding, Markers, Units, max_length }
+import ./layout_rules {
+  is_ignored, is_keys_line, is_layout_in, is_line_for, is_units_line, spelled,
+}
 import ./mistake { Mistake }
 
-// What the lines so far have said. Only the keys have a default, since a wrong guess at any other
-// setting would go unnoticed until it reached the controller.
+// What the lines so far have said. The shape of a record has no defaults, since a wrong guess at it
+// would go unnoticed until it reached the controller.
 type Draft {
   length: Length? = none,
   line_ending: LineEnding? = none,
   markers: Map<Action, Text> = Map(),
   fields: List<Field> = [],
   keys: Text? = none,
+  units: Units = :one_row,
 }
 
 // The draft holds what a line with these words says.
@@ -21,6 +24,7 @@ spec fn Draft.has_read(self, words: [List<u8>]) -> Bool {
     ["length", number] => @length is some(length) and number.parse_digits(10) == length
     ["ending", name] => @line_ending is some(ending) and ending.name.bytes == name
     ["keys", word] => @keys is some(keys) and keys.bytes == word
+    ["units", ..] => is_units_line(words, @units)
     ["marker", "add", marker] => @markers.get(:add) is some(text) and text.bytes == spelled(marker)
     ["marker", "change", marker] =>
       @markers.get(:change) is some(text) and text.bytes == spelled(marker)
@@ -66,6 +70,11 @@ fn parse_field(name: Str, columns: Str, side: Str, padding: Str) -> Field {
   Field { name: name.lower_ascii(), start: first - 1, end: last, alignment, pad: pad[0] }
 }
 
+fn Draft.set_units(edit self, take units: Units) {
+  if @units is not :one_row { refuse("the units are given twice") }
+  @units = units
+}
+
 fn Draft.read_line(edit self, line: Str) {
   claim if succeeds { @has_read(line.word_list()) }
   claim every words: List<List<u8>> {
@@ -79,6 +88,9 @@ fn Draft.read_line(edit self, line: Str) {
   }
 
   claim if succeeds { @keys == old @keys or is_keys_line(line.word_list()) }
+  claim if succeeds {
+    @units == old @units or is_units_line(line.word_list(), @units)
+  }
 
   match line.words().list() {
     ["length", number] => {
@@ -106,12 +118,17 @@ fn Draft.read_line(edit self, line: Str) {
 
       @keys = keys
     }
+    ["units"] => @set_units(:all_alike)
+    ["units", name] => @set_units(:differing_in(name.lower_ascii()))
     ["length", ..] => refuse("expected a line such as: length 40")
     ["ending", ..] => refuse("expected a line such as: ending crlf")
     ["marker", ..] => refuse("expected a line such as: marker add A")
     ["field", ..] => refuse("expected a line such as: field code 8-13 right 0")
     ["keys", ..] => refuse("expected a line such as: keys 0123456789ABCD")
-    else => refuse("expected a line that starts with length, ending, marker, field or keys")
+    ["units", ..] => refuse("expected a line such as: units unit")
+    else => refuse(
+      "expected a line that starts with length, ending, marker, field or keys, or with units"
+    )
   }
 }
 
@@ -129,7 +146,7 @@ fn Draft.finish(self) -> Layout {
   line_ending = @line_ending else missing("ending")
   markers = Markers { add: @marker(:add), change: @marker(:change), remove: @marker(:remove) }
   keys = @keys else "0123456789"
-  Layout(length, line_ending, markers, @fields, keys) catch flaw {
+  Layout(length, line_ending, markers, @fields, keys, @units) catch flaw {
     fail Mistake { line: none, message: "{flaw}" }
   }
 }
@@ -149,6 +166,9 @@ pub fn parse(text: Str) -> Layout {
 
     invariant draft.keys is none
       or any done in lines[..index] { not is_ignored(done) and is_keys_line(done.word_list()) }
+    invariant draft.units is :one_row or any done in lines[..index] {
+      not is_ignored(done) and is_units_line(done.word_list(), draft.units)
+    }
 
     if line.is_blank() or line.trim().starts_with("#") { continue }
     draft.read_line(line) catch bad { fail Mistake { line: index + 1, message: bad.message } }

@@ -46,9 +46,26 @@ test "the keys are one word of printable ASCII, on one line" {
   expect complaint(comment, "keys 123\nkeys 123") == "2: the keys are given twice"
 }
 
+test "a tenant has one row, unless a line gives the units" {
+  expect parse(layout_text).units == :one_row
+  expect parse("units\n{layout_text}").units == :all_alike
+  expect parse("units {each("name", " Name ")}\n{layout_text}").units == :differing_in("name")
+}
+
+test "the units are given once, and can differ only in a field that isn't required" {
+  comment = "# A small controller."
+  name = each("action", "tenant", "code")
+  expect complaint(comment, "units {name.upper_ascii()}")
+    == "units can't name the {name}, since a tenant has only one"
+  expect complaint(comment, "units phone") == "units names phone, which isn't a field"
+  expect complaint(comment, "units name name") == "1: expected a line such as: units unit"
+  expect complaint(comment, "{each("units", "units name")}\n{each("units", "units name")}")
+    == "2: the units are given twice"
+}
+
 test "a bad line is refused with its number" {
   expect complaint("length 16", "lenght 16")
-    == "2: expected a line that starts with length, ending, marker, field or keys"
+    == "2: expected a line that starts with length, ending, marker, field or keys, or with units"
   expect complaint("length 16", "length") == "2: expected a line such as: length 40"
   expect complaint("ending lf", "ending lf # Unix") == "3: expected a line such as: ending crlf"
   expect complaint("ending lf", "ending dos")
