@@ -4,8 +4,9 @@ import ./layout { Layout, code_name, id_name }
 import ./mistake { Mistake, Mistakes }
 import ./roster { Code, Id, Role, Roster, Tenant }
 import ./roster_rules {
-  bad_lines, has_good_values, has_rows_inside, is_good_header, is_good_row, is_roster_in,
-  is_tenant_in, is_valid_roster, key_in, names_in, suits_keypad, uses_last_column, value_in,
+  agrees_with, bad_lines, first_with, ids_in, is_entry_in, has_good_values, has_rows_inside,
+  is_good_header, is_good_row, is_roster_in, is_tenant_in, is_valid_roster, key_in, names_in,
+  suits_keypad, uses_last_column, value_in,
 }
 import ./sheet { Row }
 
@@ -135,18 +136,15 @@ fn collect(rows: [Row], header: Header, layout: Layout, role: Role) -> Roster? {
   }
 
   claim if result is some(roster) {
-    roster.tenants.size == rows.size and every at, tenant in roster.tenants.values() {
-      is_tenant_in(tenant, cells[at], header.bytes(), layout)
-    }
+    roster.tenants.keys() == ids_in(cells, rows.size, header.bytes(), layout)
+      and every _, tenant in roster.tenants { is_entry_in(tenant, cells, header.bytes(), layout) }
   }
 
   var roster = Roster.new()
   for at, row in rows {
-    invariant roster.tenants.size == at
-    invariant every done, tenant in roster.tenants.values() {
-      is_tenant_in(tenant, cells[done], header.bytes(), layout)
-        and key_in(cells[done], header.bytes(), layout.id_field) == tenant.id
-        and key_in(cells[done], header.bytes(), layout.code_field) == tenant.code
+    invariant roster.tenants.keys() == ids_in(cells, at, header.bytes(), layout)
+    invariant every _, tenant in roster.tenants {
+      is_entry_in(tenant, cells[..at], header.bytes(), layout)
     }
 
     invariant every done in 0..at {
@@ -156,8 +154,13 @@ fn collect(rows: [Row], header: Header, layout: Layout, role: Role) -> Roster? {
     }
 
     tenant = header.tenant(row, layout) catch _ { return none }
-    if roster.tenants.has(tenant.id) or roster.holders.has(tenant.code) { return none }
     header.check_is_undamaged(row, layout, role) catch _ { return none }
+    if not roster.is_code_free_for(tenant) { return none }
+    if roster.tenants.get(tenant.id) is some(entry) {
+      if not layout.can_merge(tenant, entry) { return none }
+      if not layout.has_lower_unit(tenant, entry) { continue }
+    }
+
     roster.put(tenant)
   }
 
@@ -174,12 +177,33 @@ fn Header.key(self, row: Row, field: Field) -> List<u8>? {
   field.padded(value) catch _ { none }
 }
 
-// Returns the line that first had this key, or else remembers this one.
-fn earlier_line(edit first_lines: Map<List<u8>, Size>, key: List<u8>?, line: Size) -> Size? {
+// Returns the position of the row that first had this key, or else remembers this one.
+fn earlier_row(edit first_rows: Map<List<u8>, Size>, key: List<u8>?, at: Size) -> Size? {
   present = try key
-  if first_lines.get(present) is some(first) { return first }
-  first_lines[present] = line
+  if first_rows.get(present) is some(first) { return first }
+  first_rows[present] = at
   none
+}
+
+// `tenant` is from `row`, and `first` is the first row with their id, which may be bad.
+fn Header.check_later_row(self, row: Row, tenant: Tenant, first: Row, layout: Layout) {
+  proved require @is_for(layout) and first.cells.size == @names.size
+  proved require is_tenant_in(tenant, row.bytes(), @bytes(), layout)
+  claim succeeds
+    == (layout.units is not :one_row and agrees_with(first.bytes(), row.bytes(), @bytes(), layout))
+  claim if fails Mistake(mistake) { mistake.line == row.line }
+
+  if layout.units is :one_row {
+    refuse(row, "the tenant is the same as on line {first.line}")
+  }
+
+  for field in layout.fields {
+    if layout.may_differ_in(field) { continue }
+    cell: List<u8>? = field.padded(@value(first, field)) catch _ { none }
+    if cell != field.cell_in(tenant.row) {
+      refuse(row, "the {field.name} differs from the tenant's first row, on line {first.line}")
+    }
+  }
 }
 
 // Lists every bad row, so that they can all be mended at once.
@@ -188,28 +212,28 @@ fn find_mistakes(rows: [Row], header: Header, layout: Layout, role: Role) -> Lis
   claim result.map(mistake => mistake.line)
     == bad_lines(rows, rows.size, header.bytes(), layout, role)
 
-  var id_lines = Map<Id, Size>(), code_lines = Map<Code, Size>(), mistakes = List<Mistake>()
+  var id_rows = Map<Id, Size>(), code_rows = Map<Code, Size>(), mistakes = List<Mistake>()
   spec cells = rows.map(row => row.bytes())
   for at, row in rows {
     invariant mistakes.map(mistake => mistake.line)
       == bad_lines(rows, at, header.bytes(), layout, role)
     invariant every id: Id {
-      id_lines.has(id)
-        == any done in 0..at { key_in(cells[done], header.bytes(), layout.id_field) == id }
+      id_rows.get(id) == first_with(id, cells[..at], header.bytes(), layout.id_field)
     }
 
     invariant every code: Code {
-      code_lines.has(code) == any done in 0..at {
-        key_in(cells[done], header.bytes(), layout.code_field) == code
-      }
+      code_rows.get(code) == first_with(code, cells[..at], header.bytes(), layout.code_field)
     }
 
-    same_id = earlier_line(edit id_lines, header.key(row, layout.id_field), row.line)
-    same_code = earlier_line(edit code_lines, header.key(row, layout.code_field), row.line)
+    same_id = earlier_row(edit id_rows, header.key(row, layout.id_field), at)
+    same_code = earlier_row(edit code_rows, header.key(row, layout.code_field), at)
     {
-      _ = header.tenant(row, layout)
-      if same_id is some(line) { refuse(row, "the tenant is the same as on line {line}") }
-      if same_code is some(line) { refuse(row, "the code is the same as on line {line}") }
+      tenant = header.tenant(row, layout)
+      if same_id is some(first) { header.check_later_row(row, tenant, rows[first], layout) }
+      if same_code is some(first) and header.key(rows[first], layout.id_field) != tenant.id {
+        refuse(row, "the code is the same as on line {rows[first].line}")
+      }
+
       header.check_is_undamaged(row, layout, role)
     } catch mistake {
       mistakes.push(mistake)

@@ -7,8 +7,8 @@ fn rows_of(text: Str, layout_source: Str = layout_text) -> List<Text> {
     .map((_, tenant) => tenant.row.utf8_lossy())
 }
 
-fn complaints(text: Str) -> List<Text> {
-  _ = rows_of(text) catch Mistakes(mistakes) {
+fn complaints(text: Str, layout_source: Str = layout_text) -> List<Text> {
+  _ = rows_of(text, layout_source) catch Mistakes(mistakes) {
     return mistakes.all.map(each => if each.line is some(line) {
       "{line}: {each.message}"
     } else {
@@ -218,4 +218,73 @@ test "a code that can't be typed is reported with the other bad rows, and hides 
       "7: {off_keypad}",
       "8: {off_keypad}, and {cut_short}",
     ]
+}
+
+const by_name = "{layout_text}\nunits name"
+const all_alike = "{layout_text}\nunits"
+
+test "rows with one padded id are one tenant, in their first row's place" {
+  expect rows_of("tenant,code,name\n2,22,B7\n1,11,A1\n002,022,A3\n3,33,C1\n02,22,B9\n", by_name)
+    == [" 002 0022 A3....", " 001 0011 A1....", " 003 0033 C1...."]
+  expect rows_of("tenant,code,name,unit\n1,11,Ann,A1\n01,011,Ann.,B2\n", all_alike)
+    == [" 001 0011 Ann..."]
+}
+
+test "the lowest unit is found once they're padded, in ASCII order" {
+  (one, other, layout_source, lowest) = each(
+    ("A7", "A10", by_name, "A10..."),
+    ("A7", "A10", by_name.replace("left  .", "right ."), "....A7"),
+    ("A1", "A1-b", by_name, "A1-b.."),
+    ("a1", "B1", by_name, "B1...."),
+    ("A1", "", by_name, "......"),
+    ("A1", "A1", by_name, "A1...."),
+  )
+  (first, second) = each((one, other), (other, one))
+  expect rows_of("tenant,code,name\n1,11,{first}\n1,11,{second}\n", layout_source)
+    == [" 001 0011 {lowest}"]
+}
+
+test "sorting a roster changes no entry" (seed: u64) {
+  var rng = random.new(seed)
+  var lines = List.filled_by(rng.below(12), _ => {
+    id = rng.below(4)
+    "{id},1{id},{["", "A", "a"][rng.below(3)]}{rng.below(12)}\n"
+  })
+
+  entries = rows_of("tenant,code,name\n{lines.join("")}", by_name)
+  rng.shuffle(edit lines)
+  expect rows_of("tenant,code,name\n{lines.join("")}", by_name).sorted() == entries.sorted()
+}
+
+test "each row that differs from its tenant's first is bad" {
+  expect complaints("tenant,code,name\n1,11,B\n2,22,C\n1,11,A\n1,12,A\n1,12,A\n1,22,B\n", by_name)
+    == [
+      "5: the code differs from the tenant's first row, on line 2",
+      "6: the code differs from the tenant's first row, on line 2",
+      "7: the code differs from the tenant's first row, on line 2",
+    ]
+  expect complaints("tenant,code,name\n\n1,11,Ann\n1,11,ann\n1,12,Bo\n1,11,Ann\n", all_alike) == [
+    "4: the name differs from the tenant's first row, on line 3",
+    "5: the code differs from the tenant's first row, on line 3",
+  ]
+}
+
+test "a row is compared with its tenant's first even if that's bad" {
+  text = "tenant,code,name\n1,11,Bernard\n1,11,Bo\n1,12,Bo\n"
+  too_wide = "2: the name has 7 characters, but its field has room for 6"
+  code_differs = "4: the code differs from the tenant's first row, on line 2"
+  expect complaints(text, by_name) == [too_wide, code_differs]
+  expect complaints(text, all_alike)
+    == [too_wide, "3: the name differs from the tenant's first row, on line 2", code_differs]
+}
+
+test "a code belongs to the first tenant who has it, however many rows each has" {
+  expect complaints("tenant,code,name\n1,11,A\n2,011,B\n1,11,C\n2,11,D\n", by_name)
+    == ["3: the code is the same as on line 2", "5: the code is the same as on line 2"]
+}
+
+test "a tenant's later rows are checked like their first" {
+  expect complaints("tenant,code,name\n1,11,A\n1,11,Bernard\n1,11,B", by_name)
+    == ["3: the name has 7 characters, but its field has room for 6", "4: {cut_short}"]
+  expect complaints("tenant,code,name\n1,11,A\n1,11,B", by_name) == ["3: {cut_short}"]
 }

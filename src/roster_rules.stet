@@ -65,10 +65,60 @@ pub spec fn key_in(row: [List<u8>], names: [List<u8>], field: Field) -> List<u8>
   }
 }
 
-pub spec fn is_repeat(rows: [List<List<u8>>], at: Int, names: [List<u8>], field: Field) -> Bool {
+// The position of the first row that has this id or code.
+pub spec fn first_with(
+  key: List<u8>?,
+  rows: [List<List<u8>>],
+  names: [List<u8>],
+  field: Field,
+) -> Int? {
+  rows.find_where(row => key_in(row, names, field) == key)
+}
+
+pub spec fn is_unit_field(field: Field, layout: Layout) -> Bool {
+  layout.units is :differing_in(name) and name == field.name
+}
+
+// The row, which may be bad, has each of the other's values once they're padded, but for its unit.
+pub spec fn agrees_with(
+  row: [List<u8>],
+  other: [List<u8>],
+  names: [List<u8>],
+  layout: Layout,
+) -> Bool {
+  every field in layout.fields {
+    value = value_in(row, names, field)
+    is_unit_field(field, layout)
+      or (field.can_hold(value)
+        and field.cell_for(value) == field.cell_for(value_in(other, names, field)))
+  }
+}
+
+// The row is its tenant's first, or else the layout allows several and it agrees with the first.
+pub spec fn suits_tenant(
+  rows: [List<List<u8>>],
+  at: Int,
+  names: [List<u8>],
+  layout: Layout,
+) -> Bool {
   0 <= at < rows.size
-    and key_in(rows[at], names, field) is some(key)
-    and any earlier in 0..at { key_in(rows[earlier], names, field) == key }
+    and first_with(key_in(rows[at], names, layout.id_field), rows, names, layout.id_field)
+      is some(first)
+    and (first == at
+      or (layout.units is not :one_row and agrees_with(rows[first], rows[at], names, layout)))
+}
+
+// The first row with this one's code is the same tenant's.
+pub spec fn has_own_code(
+  rows: [List<List<u8>>],
+  at: Int,
+  names: [List<u8>],
+  layout: Layout,
+) -> Bool {
+  0 <= at < rows.size
+    and first_with(key_in(rows[at], names, layout.code_field), rows, names, layout.code_field)
+      is some(first)
+    and key_in(rows[first], names, layout.id_field) == key_in(rows[at], names, layout.id_field)
 }
 
 // The controller may already hold a code that can't be typed, and it has to be possible to replace
@@ -90,8 +140,8 @@ pub spec fn is_good_row(
   0 <= at < rows.size
     and has_good_values(rows[at], names, layout)
     and suits_keypad(rows[at], names, layout, role)
-    and not is_repeat(rows, at, names, layout.id_field)
-    and not is_repeat(rows, at, names, layout.code_field)
+    and suits_tenant(rows, at, names, layout)
+    and has_own_code(rows, at, names, layout)
 }
 
 // If so, a row with no line break after it may have lost the end of a value that's sent.
@@ -142,10 +192,42 @@ pub spec fn is_tenant_in(
   }
 }
 
-// The roster has one tenant for each row below the header, in their order, and nobody else.
-pub spec fn is_roster_in(roster: Roster, text: [u8], layout: Layout) -> Bool {
-  rows = filled_rows(text)
-  roster.tenants.size == rows.size - 1 and every at, tenant in roster.tenants.values() {
-    is_tenant_in(tenant, rows[at + 1], names_in(rows[0]), layout)
+// The tenants of the first `count` rows, each in their first row's place.
+pub spec fn ids_in(
+  rows: [List<List<u8>>],
+  count: Int,
+  names: [List<u8>],
+  layout: Layout,
+) -> List<List<u8>> {
+  decreases count
+
+  if count <= 0 or count > rows.size { return [] }
+  earlier = ids_in(rows, count - 1, names, layout)
+  id = key_in(rows[count - 1], names, layout.id_field) else return earlier
+  if earlier.has(id) { earlier } else { earlier + [id] }
+}
+
+// The entry has all the values of one of the tenant's rows, and none of those has a lower unit.
+pub spec fn is_entry_in(
+  tenant: Tenant,
+  rows: [List<List<u8>>],
+  names: [List<u8>],
+  layout: Layout,
+) -> Bool {
+  (any row in rows { is_tenant_in(tenant, row, names, layout) }) and every row in rows {
+    if key_in(row, names, layout.id_field) == tenant.id {
+      every field in layout.fields {
+        not (is_unit_field(field, layout)
+          and field.cell_for(value_in(row, names, field)).less(tenant.row[field.start..field.end]))
+      }
+    }
   }
+}
+
+// The roster has the tenants of the rows below the header, in their order, and nobody else.
+pub spec fn is_roster_in(roster: Roster, text: [u8], layout: Layout) -> Bool {
+  header = filled_rows(text).first() else return false
+  rows = filled_rows(text)[1..]
+  roster.tenants.keys() == ids_in(rows, rows.size, names_in(header), layout)
+    and every _, tenant in roster.tenants { is_entry_in(tenant, rows, names_in(header), layout) }
 }
