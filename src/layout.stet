@@ -32,6 +32,11 @@ pub fn Markers.of(self, action: Action) -> [u8] {
 // Whether a tenant may have several rows, and the one field that those needn't agree in.
 pub type Units = one_row | all_alike | differing_in(name: Text)
 
+pub type Verdict = allow | deny
+
+// The rosters' column of statuses, and what each one means. All of them are in lowercase.
+pub data Statuses { column: Text, verdicts: Map<List<u8>, Verdict> }
+
 // `fields` are those that a roster fills, so they leave out the action. `markers` are padded.
 pub type Layout {
   pub readonly length: Length,
@@ -43,6 +48,7 @@ pub type Layout {
   pub readonly fields: List<Field>,
   pub readonly keys: List<u8>,  // Those on the keypad.
   pub readonly units: Units,
+  pub readonly statuses: Statuses?,
 }
   claim @fields.has(@id_field) and @id_field.name == id_name
   claim @fields.has(@code_field) and @code_field.name == code_name
@@ -88,6 +94,11 @@ pub spec fn can_vary(units: Units, fields: [Field]) -> Bool {
     and any field in fields { field.name == name }
 }
 
+pub spec fn has_own_column(statuses: Statuses?, fields: [Field]) -> Bool {
+  given = statuses else return true
+  every field in fields { field.name != given.column }
+}
+
 pub spec fn is_sound(length: Int, markers: Markers, all_fields: [Field]) -> Bool {
   are_apart(all_fields, length)
     and have_own_names(all_fields)
@@ -110,6 +121,7 @@ pub type Flaw =
   | same_markers
   | fixed_field(name: Text)
   | unknown_field(name: Text)
+  | status_is_field(name: Text)
 
 Flaw is Shown {
   fn text(self) -> Text {
@@ -122,6 +134,7 @@ Flaw is Shown {
       :same_markers => "two of the markers are the same once they're padded"
       :fixed_field(name) => "units can't name the {name}, since a tenant has only one"
       :unknown_field(name) => "units names {name}, which isn't a field"
+      :status_is_field(name) => "the status column, {name}, is also a field"
     }
   }
 }
@@ -161,14 +174,19 @@ pub fn Layout.new(
   all_fields: [Field],
   keys: [u8],
   units: Units = :one_row,
+  statuses: Statuses? = none,
 ) -> Layout {
-  claim succeeds == (is_sound(length, markers, all_fields) and can_vary(units, all_fields))
+  claim succeeds
+    == (is_sound(length, markers, all_fields)
+      and can_vary(units, all_fields)
+      and has_own_column(statuses, all_fields))
   claim if succeeds {
     result.length == length
       and result.line_ending == line_ending
       and result.has_fields(all_fields)
       and result.keys == keys
       and result.units == units
+      and identical(result.statuses, statuses)
   }
 
   claim if succeeds {
@@ -188,6 +206,9 @@ pub fn Layout.new(
   remove = padded_marker(action_field, markers, :remove)
   if add == change or add == remove or change == remove { fail Flaw.same_markers }
   check_units(units, all_fields)
+  if statuses is some(given) and all_fields.any(field => field.name == given.column) {
+    fail Flaw.status_is_field(given.column)
+  }
 
   Layout {
     length,
@@ -199,6 +220,7 @@ pub fn Layout.new(
     fields,
     keys,
     units,
+    statuses,
   }
 }
 

@@ -1,9 +1,10 @@
 // Reads a layout file. README.md describes its syntax.
 import ./controller { Action }
 import ./field { Alignment, Field }
-import ./layout { Layout, Length, LineEnding, Markers, Units, max_length }
+import ./layout { Layout, Length, LineEnding, Markers, Statuses, Units, Verdict, max_length }
 import ./layout_rules {
-  is_ignored, is_keys_line, is_layout_in, is_line_for, is_units_line, spelled,
+  is_ignored, is_keys_line, is_layout_in, is_line_for, is_status_line, is_units_line,
+  is_verdict_line, spelled, value_after,
 }
 import ./mistake { Mistake }
 
@@ -16,15 +17,21 @@ type Draft {
   fields: List<Field> = [],
   keys: Text? = none,
   units: Units = :one_row,
+  status_column: Text? = none,
+  verdicts: Map<List<u8>, Verdict> = Map(),
 }
 
-// The draft holds what a line with these words says.
-spec fn Draft.has_read(self, words: [List<u8>]) -> Bool {
+// The draft holds what this line says.
+spec fn Draft.has_read(self, line: [u8]) -> Bool {
+  words = line.word_list()
   match words {
     ["length", number] => @length is some(length) and number.parse_digits(10) == length
     ["ending", name] => @line_ending is some(ending) and ending.name.bytes == name
     ["keys", word] => @keys is some(keys) and keys.bytes == word
     ["units", ..] => is_units_line(words, @units)
+    ["status", ..] => @status_column is some(column) and is_status_line(line, column)
+    ["allow", ..] => @verdicts.get(value_after("allow", line)) == :allow
+    ["deny", ..] => @verdicts.get(value_after("deny", line)) == :deny
     ["marker", "add", marker] => @markers.get(:add) is some(text) and text.bytes == spelled(marker)
     ["marker", "change", marker] =>
       @markers.get(:change) is some(text) and text.bytes == spelled(marker)
@@ -75,10 +82,31 @@ fn Draft.set_units(edit self, take units: Units) {
   @units = units
 }
 
+// A status or its column's name may have spaces in it, so it's all the rest of the line.
+fn parse_value(word: Str, line: Str) -> Text {
+  claim if succeeds { result.bytes == value_after(word, line) }
+
+  value = line.trim().trim_prefix(word).trim()
+  if value.is_empty() { refuse("expected a value after {word}") }
+  if not value.bytes.all(byte => byte is ' '..='~') {
+    refuse("the value after {word} has to be printable ASCII")
+  }
+
+  value.lower_ascii()
+}
+
+fn Draft.add_status(edit self, status: Str, verdict: Verdict) {
+  if @verdicts.get(status.bytes) is some(earlier) and earlier != verdict {
+    refuse("\"{status}\" is both allowed and denied")
+  }
+
+  @verdicts[status.bytes] = verdict
+}
+
 fn Draft.read_line(edit self, line: Str) {
-  claim if succeeds { @has_read(line.word_list()) }
-  claim every words: List<List<u8>> {
-    if succeeds and (old self).has_read(words) { @has_read(words) }
+  claim if succeeds { @has_read(line) }
+  claim every other: List<u8> {
+    if succeeds and (old self).has_read(other) { @has_read(other) }
   }
 
   claim if succeeds {
@@ -90,6 +118,16 @@ fn Draft.read_line(edit self, line: Str) {
   claim if succeeds { @keys == old @keys or is_keys_line(line.word_list()) }
   claim if succeeds {
     @units == old @units or is_units_line(line.word_list(), @units)
+  }
+
+  claim if succeeds and @status_column is some(column) {
+    column == old @status_column or is_status_line(line, column)
+  }
+
+  claim if succeeds {
+    every status, verdict in @verdicts {
+      (old @verdicts).get(status) == verdict or is_verdict_line(line, status, verdict)
+    }
   }
 
   match line.words().list() {
@@ -120,6 +158,12 @@ fn Draft.read_line(edit self, line: Str) {
     }
     ["units"] => @set_units(:all_alike)
     ["units", name] => @set_units(:differing_in(name.lower_ascii()))
+    ["status", ..] => {
+      if @status_column is not none { refuse("the status column is given twice") }
+      @status_column = parse_value("status", line)
+    }
+    ["allow", ..] => @add_status(parse_value("allow", line), :allow)
+    ["deny", ..] => @add_status(parse_value("deny", line), :deny)
     ["length", ..] => refuse("expected a line such as: length 40")
     ["ending", ..] => refuse("expected a line such as: ending crlf")
     ["marker", ..] => refuse("expected a line such as: marker add A")
@@ -127,7 +171,7 @@ fn Draft.read_line(edit self, line: Str) {
     ["keys", ..] => refuse("expected a line such as: keys 0123456789ABCD")
     ["units", ..] => refuse("expected a line such as: units unit")
     else => refuse(
-      "expected a line that starts with length, ending, marker, field or keys, or with units"
+      "expected a line that starts with length, ending, marker, field or keys, or with units, status, allow or deny"
     )
   }
 }
@@ -141,12 +185,23 @@ fn Draft.marker(self, action: Action) -> List<u8> {
   copy marker.bytes
 }
 
+fn Draft.statuses(self) -> Statuses? {
+  if @status_column is none and @verdicts.is_empty() { return none }
+  column = @status_column else missing("status")
+  for verdict in Verdict.all {
+    if not @verdicts.any((_, given) => given == verdict) { missing(verdict.name) }
+  }
+
+  Statuses { column, verdicts: @verdicts }
+}
+
 fn Draft.finish(self) -> Layout {
   length = @length else missing("length")
   line_ending = @line_ending else missing("ending")
   markers = Markers { add: @marker(:add), change: @marker(:change), remove: @marker(:remove) }
   keys = @keys else "0123456789"
-  Layout(length, line_ending, markers, @fields, keys, @units) catch flaw {
+  statuses = @statuses()
+  Layout(length, line_ending, markers, @fields, keys, @units, statuses) catch flaw {
     fail Mistake { line: none, message: "{flaw}" }
   }
 }
@@ -157,7 +212,7 @@ pub fn parse(text: Str) -> Layout {
   var draft = Draft {}
   lines = text.lines()
   for index, line in lines {
-    invariant every done in lines[..index] { is_ignored(done) or draft.has_read(done.word_list()) }
+    invariant every done in lines[..index] { is_ignored(done) or draft.has_read(done) }
     invariant every field in draft.fields {
       any done in lines[..index] {
         not is_ignored(done) and is_line_for(done.word_list(), field)
@@ -168,6 +223,16 @@ pub fn parse(text: Str) -> Layout {
       or any done in lines[..index] { not is_ignored(done) and is_keys_line(done.word_list()) }
     invariant draft.units is :one_row or any done in lines[..index] {
       not is_ignored(done) and is_units_line(done.word_list(), draft.units)
+    }
+
+    invariant if draft.status_column is some(column) {
+      any done in lines[..index] { not is_ignored(done) and is_status_line(done, column) }
+    }
+
+    invariant every status, verdict in draft.verdicts {
+      any done in lines[..index] {
+        not is_ignored(done) and is_verdict_line(done, status, verdict)
+      }
     }
 
     if line.is_blank() or line.trim().starts_with("#") { continue }

@@ -63,9 +63,45 @@ test "the units are given once, and can differ only in a field that isn't requir
     == "2: the units are given twice"
 }
 
+test "a status and its column's name are the rest of the line, trimmed" {
+  expect parse(layout_text).statuses is none
+  lines = "deny\t In  Lien #2 \r\n  status Account Status\nallow allow\nallow ALLOW\ndeny space"
+  statuses = parse("{lines}\n{layout_text}").statuses else panic("the layout has statuses")
+  expect statuses.column == "account status"
+  expect statuses.verdicts.map((status, verdict) => "{verdict.name} {status.utf8_lossy()}")
+    == ["deny in  lien #2", "allow allow", "deny space"]
+}
+
+test "a status and its column's name are printable ASCII, and not blank" {
+  (comment, word) = ("# A small controller.", each("status", "allow", "deny"))
+  expect complaint(comment, "{word}{each("", " \t")}") == "1: expected a value after {word}"
+  expect complaint(comment, "{word} {each("é", "in\tlien", "\u{7f}", "\u{a0}")}")
+    == "1: the value after {word} has to be printable ASCII"
+}
+
+test "statuses need one column that isn't a field, and some of each verdict" {
+  field = each("action", "tenant", "code", "name")
+  for (lines, message) in [
+    ("status s", `there's no "allow" line`),
+    ("status s\ndeny b", `there's no "allow" line`),
+    ("status s\nallow a", `there's no "deny" line`),
+    ("allow a", `there's no "status" line`),
+    ("deny b", `there's no "status" line`),
+    ("allow a\ndeny b", `there's no "status" line`),
+    ("status s\nallow a\ndeny b\nstatus s", "4: the status column is given twice"),
+    ("status s\nallow a\ndeny b\ndeny A", `4: "a" is both allowed and denied`),
+    ("status s\nallow a\ndeny B\nallow b", `4: "b" is both allowed and denied`),
+  ] {
+    expect complaint("# A small controller.", lines) == message
+  }
+
+  expect complaint("# A small controller.", "status {field.upper_ascii()}\nallow a\ndeny b")
+    == "the status column, {field}, is also a field"
+}
+
 test "a bad line is refused with its number" {
   expect complaint("length 16", "lenght 16")
-    == "2: expected a line that starts with length, ending, marker, field or keys, or with units"
+    == "2: expected a line that starts with length, ending, marker, field or keys, or with units, status, allow or deny"
   expect complaint("length 16", "length") == "2: expected a line such as: length 40"
   expect complaint("ending lf", "ending lf # Unix") == "3: expected a line such as: ending crlf"
   expect complaint("ending lf", "ending dos")
