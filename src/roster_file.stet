@@ -1,12 +1,12 @@
 // Reads a roster from CSV, whose first row names the columns.
 import ./field { Field }
-import ./layout { Layout, code_name, id_name }
+import ./layout { Layout, Verdict, code_name, id_name }
 import ./mistake { Mistake, Mistakes }
 import ./roster { Code, Id, Role, Roster, Tenant }
 import ./roster_rules {
   agrees_with, bad_lines, first_with, ids_in, is_entry_in, has_good_values, has_rows_inside,
   is_good_header, is_good_row, is_roster_in, is_tenant_in, is_valid_roster, key_in, names_in,
-  suits_keypad, uses_last_column, value_in,
+  suits_keypad, uses_last_column, value_in, verdict_in,
 }
 import ./sheet { Row }
 
@@ -18,6 +18,7 @@ spec fn Header.bytes(self) -> List<List<u8>> { @names.map(name => name.bytes) }
 spec fn Header.is_for(self, layout: Layout) -> Bool {
   @columns.size == layout.fields.size
     and every at, field in layout.fields { @bytes().find(field.name.bytes) == @columns[at] }
+    and if layout.statuses is some(statuses) { @bytes().has(statuses.column.bytes) }
 }
 
 const joined_rows =
@@ -25,6 +26,7 @@ const joined_rows =
 
 const cut_short = "the file may be cut short, so end it with a line break if it's whole"
 const off_keypad = "the code has a character that isn't on the keypad"
+const unknown_status = "the row has an unknown status"
 
 fn refuse(row: Row, message: Str) -> never { fail Mistake { line: row.line, message } }
 
@@ -46,6 +48,12 @@ fn check_is_one_row(row: Row) {
 
 fn commas_in(line: [u8]) -> Int { line.count(byte => byte == ',') }
 
+fn only_column(row: Row, names: [Text], name: Str) -> Size {
+  at = names.find(name) else fail Mistake { line: none, message: "there's no column named {name}" }
+  if names[at + 1..].has(name) { refuse(row, "two columns have the same name") }
+  at
+}
+
 fn Header.new(row: Row, layout: Layout) -> Header {
   claim succeeds == (row.flaw is none and is_good_header(row.bytes(), layout))
   claim if succeeds {
@@ -59,12 +67,8 @@ fn Header.new(row: Row, layout: Layout) -> Header {
 
   names = row.cells.map(cell => cell.trim().lower_ascii())
   var columns = List<Size>()
-  for field in layout.fields {
-    at = names.find(field.name)
-      else fail Mistake { line: none, message: "there's no column named {field.name}" }
-    if names[at + 1..].has(field.name) { refuse(row, "two columns have the same name") }
-    columns.push(at)
-  }
+  for field in layout.fields { columns.push(only_column(row, names, field.name)) }
+  if layout.statuses is some(statuses) { _ = only_column(row, names, statuses.column) }
 
   Header { names, columns }
 }
@@ -72,6 +76,15 @@ fn Header.new(row: Row, layout: Layout) -> Header {
 fn Header.value(self, row: Row, field: Field) -> Str {
   at = @names.find(field.name) else panic("the header has a column for each field")
   row.cells[at].trim()
+}
+
+// Returns none if the row's status is in neither list.
+fn Header.verdict(self, row: Row, layout: Layout) -> Verdict? {
+  claim result == verdict_in(row.bytes(), @bytes(), layout)
+
+  statuses = layout.statuses else return :allow
+  at = @names.find(statuses.column) else panic("the header has a column of statuses")
+  statuses.verdicts.get(row.cells[at].trim().lower_ascii().bytes)
 }
 
 // Returns true if the row has one of the headings in place of a value for this field.
@@ -113,16 +126,21 @@ fn Header.tenant(self, row: Row, layout: Layout) -> Tenant {
 // Looks for signs of a damaged export, in a row that has no other mistake.
 fn Header.check_is_undamaged(self, row: Row, layout: Layout, role: Role) {
   claim succeeds
-    == (suits_keypad(row.bytes(), @bytes(), layout, role)
+    == (verdict_in(row.bytes(), @bytes(), layout) is not none
+      and suits_keypad(row.bytes(), @bytes(), layout, role)
       and not (row.is_unended and uses_last_column(@bytes(), layout)))
   claim if fails Mistake(mistake) { mistake.line == row.line }
 
-  may_be_cut = row.is_unended and layout.fields.any(field => @names.last() == field.name)
+  may_be_cut = row.is_unended
+    and (layout.fields.any(field => @names.last() == field.name)
+      or (layout.statuses is some(statuses) and @names.last() == statuses.column))
   is_off_keypad = role is :new_roster
     and not @value(row, layout.code_field).bytes.all(byte => layout.keys.has(byte))
-  if may_be_cut and is_off_keypad { refuse(row, "{off_keypad}, and {cut_short}") }
-  if may_be_cut { refuse(row, cut_short) }
-  if is_off_keypad { refuse(row, off_keypad) }
+  var faults = List<Text>()
+  if @verdict(row, layout) is none { faults.push(unknown_status) }
+  if is_off_keypad { faults.push(off_keypad) }
+  if may_be_cut { faults.push(cut_short) }
+  if not faults.is_empty() { refuse(row, faults.join(", and ")) }
 }
 
 // Returns none if any row is bad.

@@ -1,6 +1,6 @@
 import random
 import ./layout_file
-import ./samples { layout_text }
+import ./samples { layout_text, status_lines }
 
 fn rows_of(text: Str, layout_source: Str = layout_text) -> List<Text> {
   parse(text, layout_file.parse(layout_source), :new_roster).tenants
@@ -287,4 +287,54 @@ test "a tenant's later rows are checked like their first" {
   expect complaints("tenant,code,name\n1,11,A\n1,11,Bernard\n1,11,B", by_name)
     == ["3: the name has 7 characters, but its field has room for 6", "4: {cut_short}"]
   expect complaints("tenant,code,name\n1,11,A\n1,11,B", by_name) == ["3: {cut_short}"]
+}
+
+const by_status = "{by_name}\n{status_lines}"
+
+test "a layout with statuses needs one column of them" {
+  expect complaints("tenant,code,name, ACCOUNT status \n", by_status) == []
+  expect complaints("tenant,code,name,status\n", by_status)
+    == ["there's no column named account status"]
+  expect complaints("account status,tenant,code,name,Account Status\n", by_status)
+    == ["1: two columns have the same name"]
+}
+
+test "a status has to be in one of the lists, once it's trimmed and whatever its case" {
+  head = "tenant,code,name,account status\n1,11,A,overdue\n"
+  row = each("1,11,B", "2,22,B")
+  for known in ["current", " CURRENT\t", "\"In Lien\n\"", "Overdue"] {
+    expect complaints("{head}{row},{known}\n", by_status) == []
+  }
+
+  for unknown in ["", " ", "auction", "in  lien", "lien", "curren", "current.", "İn lien"] {
+    expect complaints("{head}{row},{unknown}\n", by_status) == ["3: the row has an unknown status"]
+  }
+}
+
+test "a last row needs its line break if the status is last" {
+  head = "tenant,code,name,account status"
+  expect complaints("{head}\n1,11,A,current", by_status) == ["2: {cut_short}"]
+  expect complaints("{head}\n1,11,A,cur", by_status) == ["2: {unknown_status}, and {cut_short}"]
+  expect complaints("{head},note\n1,11,A,current,", by_status) == []
+  expect complaints("{head}\n1,11,A,cur") == []
+}
+
+test "a denied row is checked like any other, and an unknown status hides no other mistake" {
+  text = """
+    account status,tenant,code,name
+    overdue,1,11,A
+    current,2,11,B
+    overdue,3,#3,C
+    overdue,4,44,Bernard
+    auction,1,12,D
+    auction,5,#5,E
+
+    """
+  expect complaints(text, by_status) == [
+    "3: the code is the same as on line 2",
+    "4: {off_keypad}",
+    "5: the name has 7 characters, but its field has room for 6",
+    "6: the code differs from the tenant's first row, on line 2",
+    "7: {unknown_status}, and {off_keypad}",
+  ]
 }

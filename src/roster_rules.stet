@@ -1,7 +1,7 @@
 // What a roster file says, and what makes one valid. The claims of roster_file.stet are written in
 // these terms, which use none of its code. A row is the bytes of its cells.
 import ./field { Field }
-import ./layout { Layout }
+import ./layout { Layout, Verdict }
 import ./roster { Role, Roster, Tenant }
 import ./sheet { Row, filled_rows, is_csv, stops_in_row }
 
@@ -9,11 +9,14 @@ pub spec fn names_in(header: [List<u8>]) -> List<List<u8>> {
   header.map(heading => heading.trim().lower_ascii())
 }
 
-// Each of the layout's fields has exactly one column.
+spec fn has_one_column(names: [List<u8>], name: [u8]) -> Bool {
+  names.find(name) is some(at) and not names[at + 1..].has(name)
+}
+
+// Each of the layout's fields has exactly one column, and so do its statuses.
 spec fn has_columns(names: [List<u8>], layout: Layout) -> Bool {
-  every field in layout.fields {
-    names.find(field.name.bytes) is some(at) and not names[at + 1..].has(field.name.bytes)
-  }
+  (every field in layout.fields { has_one_column(names, field.name.bytes) })
+    and if layout.statuses is some(statuses) { has_one_column(names, statuses.column.bytes) }
 }
 
 pub spec fn is_good_header(header: [List<u8>], layout: Layout) -> Bool {
@@ -21,9 +24,21 @@ pub spec fn is_good_header(header: [List<u8>], layout: Layout) -> Bool {
     and not any heading in header { heading.has('\n') and heading.has(',') }
 }
 
-pub spec fn value_in(row: [List<u8>], names: [List<u8>], field: Field) -> [u8] {
-  at = names.find(field.name.bytes) else return []
+spec fn value_under(name: [u8], row: [List<u8>], names: [List<u8>]) -> [u8] {
+  at = names.find(name) else return []
   if at < row.size { row[at].trim() } else { [] }
+}
+
+pub spec fn value_in(row: [List<u8>], names: [List<u8>], field: Field) -> [u8] {
+  value_under(field.name.bytes, row, names)
+}
+
+// This is none if the row's status is unknown. A layout with no statuses allows every row.
+pub spec fn verdict_in(row: [List<u8>], names: [List<u8>], layout: Layout) -> Verdict? {
+  opaque
+
+  statuses = layout.statuses else return :allow
+  statuses.verdicts.get(value_under(statuses.column.bytes, row, names).lower_ascii())
 }
 
 // Two stray quotes in one column, such as ditto marks, are valid CSV for a single cell that has the
@@ -139,16 +154,19 @@ pub spec fn is_good_row(
 ) -> Bool {
   0 <= at < rows.size
     and has_good_values(rows[at], names, layout)
+    and verdict_in(rows[at], names, layout) is not none
     and suits_keypad(rows[at], names, layout, role)
     and suits_tenant(rows, at, names, layout)
     and has_own_code(rows, at, names, layout)
 }
 
-// If so, a row with no line break after it may have lost the end of a value that's sent.
+// If so, a row with no line break after it may have lost the end of a value that's sent, or of a
+// status.
 pub spec fn uses_last_column(names: [List<u8>], layout: Layout) -> Bool {
   opaque
 
-  any field in layout.fields { names.last() == field.name.bytes }
+  (any field in layout.fields { names.last() == field.name.bytes })
+    or (layout.statuses is some(statuses) and names.last() == statuses.column.bytes)
 }
 
 // The lines of the bad rows, among the first `count` below the header.

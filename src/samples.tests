@@ -30,3 +30,10 @@ pub const layout_text = """
   field code   6-9   right 0
   field name   11-16 left  .
   """
+
+pub const status_lines = """
+  status Account Status
+  allow current
+  deny overdue
+  deny in lien
+  """
