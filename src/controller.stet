@@ -55,6 +55,12 @@ pub spec fn is_needed(gate: SpecMap<Id, Tenant>, goal: Roster, update: Update) -
   }
 }
 
+// Rule 9 of NOTES.md, for one tenant.
+pub spec fn keeps_out(id: Id, start: Roster, updates: [Update]) -> Bool {
+  (every update in updates { update.action is :remove or update.tenant.id != id })
+    and not gate_after(start, updates).has(id)
+}
+
 // Rules 1 to 4 of NOTES.md.
 pub spec fn is_right_plan(start: Roster, goal: Roster, updates: [Update]) -> Bool {
   is_safe_so_far(start, goal, updates)

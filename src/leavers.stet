@@ -1,26 +1,27 @@
 // A roster that has lost rows is still valid, and only shows it by how many tenants seem to leave.
+import ./listing { Listing }
 import ./mistake { Mistake, Mistakes }
-import ./roster { Roster }
+import ./roster
 
 // What the manager gave for --leavers. It's kept as digits, so that no number is too large to give.
 pub type Count = Text
   where not it.is_empty() and it.bytes.all(byte => byte.is_digit()),
     "must be a whole number, 0 or more"
 
-pub spec fn are_allowed(before: Roster, after: Roster, given: Count?) -> Bool {
-  count = before.tenants.keys().count(id => not after.tenants.has(id))
+pub spec fn are_allowed(before: Listing, after: Listing, given: Count?) -> Bool {
+  count = before.ids.count(id => not after.ids.has(id))
   if given is some(digits) {
     digits.parse_digits(10) == count
   } else {
-    not (count > 2 and count * 10 > before.tenants.size)
+    not (count > 2 and count * 10 > before.ids.size)
   }
 }
 
-pub fn check(before: Roster, after: Roster, given: Count?) {
+pub fn check(before: Listing, after: Listing, given: Count?) {
   claim succeeds == are_allowed(before, after, given)
 
-  ids = before.tenants.keys().filter(id => not after.tenants.has(id))
-  total = before.tenants.size
+  ids = before.ids.filter(id => not after.has(id))
+  total = before.ids.size
   if given is some(digits) {
     if digits.parse_digits(10) != ids.size { refuse(ids, total, "which isn't the number given") }
   } else if ids.size > max(2, total / 10) {

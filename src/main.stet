@@ -2,14 +2,16 @@
 import cli
 import io
 import system
+import ./controller { keeps_out }
 import ./layout { Layout }
 import ./layout_file
 import ./layout_rules { is_layout_in }
 import ./leavers
+import ./listing { Listing }
 import ./mistake { Mistake }
-import ./roster { Role, Roster }
+import ./roster { Id, Role }
 import ./roster_file
-import ./roster_rules { is_roster_in, is_valid_roster }
+import ./roster_rules { is_denied_in, is_listing_in, is_valid_roster }
 import ./summary
 import ./update_file
 
@@ -41,11 +43,11 @@ spec fn is_layout_from(layout: Layout, file: cli.File) -> Bool {
   }
 }
 
-spec fn is_roster_from(roster: Roster, file: cli.File, layout: Layout, role: Role) -> Bool {
+spec fn is_roster_from(listing: Listing, file: cli.File, layout: Layout, role: Role) -> Bool {
   any io.read(path, _) returned bytes {
     path == file.path()
       and is_valid_roster(bytes.utf8_lossy(), layout, role)
-      and is_roster_in(roster, bytes.utf8_lossy(), layout)
+      and is_listing_in(listing, bytes.utf8_lossy(), layout)
   }
 }
 
@@ -81,6 +83,22 @@ claim before save(_, bytes) {
   }
 }
 
+// No record adds or changes a tenant who has a denied row in NEW, and after the last the controller
+// holds none of them.
+claim before save(_, bytes) {
+  any cli.read<Options>(_, _, _, _, _) returned options {
+    any update_file.between(before, _, layout) returned file {
+      bytes == file.bytes and any io.read(path, _) returned text {
+        path == options.new_roster.path() and every id: Id {
+          if is_denied_in(id, text.utf8_lossy(), layout) {
+            keeps_out(id, before.admitted, file.updates)
+          }
+        }
+      }
+    }
+  }
+}
+
 claim never uses files except [files.read, save]
 
 // Spreadsheets often save in an older encoding than UTF-8. That does no harm, since only ASCII can
@@ -96,9 +114,9 @@ fn read_layout(file: cli.File) -> Layout {
   layout_file.parse(text) catch mistake { fail Failure.refused("{file.path()}", [mistake]) }
 }
 
-fn read_roster(file: cli.File, layout: Layout, role: Role) -> Roster {
-  claim if succeeds { layout.describes_all(result) }
-  claim if succeeds and role is :new_roster { layout.can_type_all(result) }
+fn read_roster(file: cli.File, layout: Layout, role: Role) -> Listing {
+  claim if succeeds { layout.describes_all(result.admitted) }
+  claim if succeeds and role is :new_roster { layout.can_type_all(result.admitted) }
 
   text = read_text(file)
   roster_file.parse(text, layout, role) catch mistakes {
@@ -141,7 +159,7 @@ fn run(options: Options) {
 
   file = update_file.between(before, after, layout)
   save(options.out.path(), file.bytes)
-  for line in summary.lines(file.updates, after) { tell(line) }
+  for line in summary.lines(file.updates, after.admitted) { tell(line) }
 }
 
 fn tell(message: Str) { io.print_error("{program}: {system.unquoted_line(message)}") }

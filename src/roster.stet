@@ -10,7 +10,7 @@ pub fn id_text(id: Id) -> Text { id.trim().utf8_lossy() }
 // `row` is the tenant's whole record, apart from the marker and the line ending.
 pub data Tenant { id: Id, code: Code, row: List<u8> }
 
-// The old roster is what the controller holds, and the new one is what it should hold.
+// The old roster has what the controller holds, and the new one has what it should hold.
 pub type Role = old_roster | new_roster
 
 pub type Roster { pub readonly tenants: Map<Id, Tenant>, pub readonly holders: Map<Code, Id> }
@@ -49,4 +49,13 @@ pub fn Roster.remove(edit self, removed: Id) {
   claim every id: Id { id == removed or @tenants.get(id) == (old @tenants).get(id) }
 
   if @tenants.swap_remove(removed) is some(tenant) { @holders.swap_remove(tenant.code) }
+}
+
+// Unlike `remove`, this leaves the others in their order.
+pub fn Roster.remove_all(edit self, removed: Set<Id>) {
+  claim @tenants.keys() == (old @tenants).keys().filter(id => not removed.has(id))
+  claim every id, tenant in @tenants { (old @tenants).get(id) == tenant }
+
+  @tenants.retain((id, _) => not removed.has(id))
+  @holders.retain((_, id) => not removed.has(id))
 }

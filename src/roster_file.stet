@@ -1,12 +1,13 @@
 // Reads a roster from CSV, whose first row names the columns.
 import ./field { Field }
 import ./layout { Layout, Verdict, code_name, id_name }
+import ./listing { Listing }
 import ./mistake { Mistake, Mistakes }
 import ./roster { Code, Id, Role, Roster, Tenant }
 import ./roster_rules {
   agrees_with, bad_lines, first_with, ids_in, is_entry_in, has_good_values, has_rows_inside,
-  is_good_header, is_good_row, is_roster_in, is_tenant_in, is_valid_roster, key_in, names_in,
-  suits_keypad, uses_last_column, value_in, verdict_in,
+  is_good_header, is_good_row, is_listing_in, is_listing_of, has_denied_row, is_tenant_in,
+  is_valid_roster, key_in, names_in, suits_keypad, uses_last_column, value_in, verdict_in,
 }
 import ./sheet { Row }
 
@@ -144,7 +145,7 @@ fn Header.check_is_undamaged(self, row: Row, layout: Layout, role: Role) {
 }
 
 // Returns none if any row is bad.
-fn collect(rows: [Row], header: Header, layout: Layout, role: Role) -> Roster? {
+fn collect(rows: [Row], header: Header, layout: Layout, role: Role) -> Listing? {
   proved require header.is_for(layout)
   spec cells = rows.map(row => row.bytes())
   claim (result is not none) == every at, row in rows {
@@ -153,16 +154,17 @@ fn collect(rows: [Row], header: Header, layout: Layout, role: Role) -> Roster? {
       and not (row.is_unended and uses_last_column(header.bytes(), layout))
   }
 
-  claim if result is some(roster) {
-    roster.tenants.keys() == ids_in(cells, rows.size, header.bytes(), layout)
-      and every _, tenant in roster.tenants { is_entry_in(tenant, cells, header.bytes(), layout) }
-  }
+  claim if result is some(listing) { is_listing_of(listing, cells, header.bytes(), layout) }
 
-  var roster = Roster.new()
+  var roster = Roster.new(), suspended = Set<Id>()
   for at, row in rows {
     invariant roster.tenants.keys() == ids_in(cells, at, header.bytes(), layout)
     invariant every _, tenant in roster.tenants {
       is_entry_in(tenant, cells[..at], header.bytes(), layout)
+    }
+
+    invariant every id: Id {
+      suspended.has(id) == has_denied_row(id, cells[..at], header.bytes(), layout)
     }
 
     invariant every done in 0..at {
@@ -173,6 +175,7 @@ fn collect(rows: [Row], header: Header, layout: Layout, role: Role) -> Roster? {
 
     tenant = header.tenant(row, layout) catch _ { return none }
     header.check_is_undamaged(row, layout, role) catch _ { return none }
+    if header.verdict(row, layout) == :deny { suspended.add(tenant.id) }
     if not roster.is_code_free_for(tenant) { return none }
     if roster.tenants.get(tenant.id) is some(entry) {
       if not layout.can_merge(tenant, entry) { return none }
@@ -182,7 +185,7 @@ fn collect(rows: [Row], header: Header, layout: Layout, role: Role) -> Roster? {
     roster.put(tenant)
   }
 
-  roster
+  Listing(roster, suspended)
 }
 
 // The row's id or code as the controller would see it, whatever is wrong with its other values.
@@ -261,13 +264,13 @@ fn find_mistakes(rows: [Row], header: Header, layout: Layout, role: Role) -> Lis
   mistakes
 }
 
-pub fn parse(text: Str, layout: Layout, role: Role) -> Roster {
+pub fn parse(text: Str, layout: Layout, role: Role) -> Listing {
   claim succeeds == is_valid_roster(text, layout, role)
   claim if succeeds {
-    is_roster_in(result, text, layout) and layout.describes_all(result)
+    is_listing_in(result, text, layout) and layout.describes_all(result.admitted)
   }
 
-  claim if succeeds and role is :new_roster { layout.can_type_all(result) }
+  claim if succeeds and role is :new_roster { layout.can_type_all(result.admitted) }
 
   // Once there's a good header, the mistakes are those of the bad rows: one for each, in order.
   claim if fails Mistakes(found) and sheet.read(text) returns rows {

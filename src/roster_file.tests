@@ -3,7 +3,7 @@ import ./layout_file
 import ./samples { layout_text, status_lines }
 
 fn rows_of(text: Str, layout_source: Str = layout_text) -> List<Text> {
-  parse(text, layout_file.parse(layout_source), :new_roster).tenants
+  parse(text, layout_file.parse(layout_source), :new_roster).admitted.tenants
     .map((_, tenant) => tenant.row.utf8_lossy())
 }
 
@@ -337,4 +337,25 @@ test "a denied row is checked like any other, and an unknown status hides no oth
     "6: the code differs from the tenant's first row, on line 2",
     "7: {unknown_status}, and {off_keypad}",
   ]
+}
+
+test "a tenant is suspended if any of their rows is denied" {
+  choices = ["current", "overdue", "IN LIEN"]
+  statuses = [each(choices), each(choices), each(choices)]
+  text = """
+    tenant,code,name,account status
+    2,22,B,{statuses[0]}
+    1,11,A,current
+    02,22,A,{statuses[1]}
+    3,33,C,current
+    002,22,C,{statuses[2]}
+
+    """
+  others: List<Text> = [" 001 0011 A.....", " 003 0033 C....."]
+  expect rows_of(text, by_status)
+    == if statuses.all(status => status == "current") {
+      [" 002 0022 A....."] + others
+    } else {
+      others
+    }
 }

@@ -2,7 +2,8 @@
 // these terms, which use none of its code. A row is the bytes of its cells.
 import ./field { Field }
 import ./layout { Layout, Verdict }
-import ./roster { Role, Roster, Tenant }
+import ./listing { Listing }
+import ./roster { Id, Role, Tenant }
 import ./sheet { Row, filled_rows, is_csv, stops_in_row }
 
 pub spec fn names_in(header: [List<u8>]) -> List<List<u8>> {
@@ -242,10 +243,38 @@ pub spec fn is_entry_in(
   }
 }
 
-// The roster has the tenants of the rows below the header, in their order, and nobody else.
-pub spec fn is_roster_in(roster: Roster, text: [u8], layout: Layout) -> Bool {
+pub spec fn has_denied_row(
+  id: Id,
+  rows: [List<List<u8>>],
+  names: [List<u8>],
+  layout: Layout,
+) -> Bool {
+  any row in rows {
+    key_in(row, names, layout.id_field) == id and verdict_in(row, names, layout) == :deny
+  }
+}
+
+pub spec fn is_denied_in(id: Id, text: [u8], layout: Layout) -> Bool {
   header = filled_rows(text).first() else return false
-  rows = filled_rows(text)[1..]
-  roster.tenants.keys() == ids_in(rows, rows.size, names_in(header), layout)
-    and every _, tenant in roster.tenants { is_entry_in(tenant, rows, names_in(header), layout) }
+  has_denied_row(id, filled_rows(text)[1..], names_in(header), layout)
+}
+
+// The listing has the tenants of these rows, in their order, and nobody else. Just those who have a
+// denied row are suspended.
+pub spec fn is_listing_of(
+  listing: Listing,
+  rows: [List<List<u8>>],
+  names: [List<u8>],
+  layout: Layout,
+) -> Bool {
+  listing.ids == ids_in(rows, rows.size, names, layout)
+    and (every id: Id {
+      listing.suspended.has(id) == has_denied_row(id, rows, names, layout)
+    })
+    and every _, tenant in listing.admitted.tenants { is_entry_in(tenant, rows, names, layout) }
+}
+
+pub spec fn is_listing_in(listing: Listing, text: [u8], layout: Layout) -> Bool {
+  header = filled_rows(text).first() else return false
+  is_listing_of(listing, filled_rows(text)[1..], names_in(header), layout)
 }

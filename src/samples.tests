@@ -1,5 +1,6 @@
 // Tenants, rosters and a layout for tests.
-import ./roster { Roster, Tenant }
+import ./listing { Listing }
+import ./roster { Id, Roster, Tenant }
 
 // Makes a tenant from a word such as "a1x": an id, a code and any other details.
 pub fn tenant(word: Str) -> Tenant {
@@ -15,6 +16,16 @@ pub fn roster_of(words: Str) -> Roster {
   }
 
   made
+}
+
+// In these words, "a1!" is a tenant who's suspended.
+pub fn listing_of(words: Str) -> Listing {
+  var suspended = Set<Id>()
+  for word in words.words() {
+    if word.ends_with("!") { suspended.add(tenant(word).id) }
+  }
+
+  Listing(roster_of(words), suspended)
 }
 
 pub const layout_text = """

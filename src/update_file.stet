@@ -1,9 +1,9 @@
 // Turns two rosters into the bytes that the controller reads.
-import ./controller { Action, Update, is_right_plan }
+import ./controller { Action, Update, is_right_plan, keeps_out }
 import ./field { is_printable }
 import ./layout { Layout, is_in_any }
+import ./listing { Listing }
 import ./plan
-import ./roster { Roster }
 
 pub data UpdateFile { updates: List<Update>, bytes: List<u8> }
 
@@ -62,13 +62,14 @@ fn record_of(update: Update, layout: Layout) -> List<u8> {
   record
 }
 
-pub fn between(before: Roster, after: Roster, layout: Layout) -> UpdateFile {
-  proved require layout.describes_all(before) and layout.describes_all(after)
-  claim is_right_plan(before, after, result.updates)
+pub fn between(before: Listing, after: Listing, layout: Layout) -> UpdateFile {
+  proved require layout.describes_all(before.admitted) and layout.describes_all(after.admitted)
+  claim is_right_plan(before.admitted, after.admitted, result.updates)
+  claim every id in after.suspended { keeps_out(id, before.admitted, result.updates) }
   claim spells(result.bytes, result.updates, layout)
-  claim if layout.can_type_all(after) { can_all_be_typed(result.updates, layout) }
+  claim if layout.can_type_all(after.admitted) { can_all_be_typed(result.updates, layout) }
 
-  updates = plan.updates_between(before, after)
+  updates = plan.updates_between(before.admitted, after.admitted)
   var bytes = List<u8>()
   for update in updates { bytes.append(record_of(update, layout)) }
 

@@ -1,11 +1,16 @@
 import ./layout_file
 import ./roster_file
-import ./samples { layout_text }
+import ./samples { layout_text, status_lines }
 
-fn written(before: Str, after: Str, layout_source: Str = layout_text) -> Text {
+fn written(
+  before: Str,
+  after: Str,
+  layout_source: Str = layout_text,
+  header: Str = "tenant,code,name",
+) -> Text {
   layout = layout_file.parse(layout_source)
-  old_roster = roster_file.parse("tenant,code,name\n{before}\n", layout, :old_roster)
-  new_roster = roster_file.parse("tenant,code,name\n{after}\n", layout, :new_roster)
+  old_roster = roster_file.parse("{header}\n{before}\n", layout, :old_roster)
+  new_roster = roster_file.parse("{header}\n{after}\n", layout, :new_roster)
   between(old_roster, new_roster, layout).bytes.utf8_lossy()
 }
 
@@ -46,6 +51,34 @@ test "the marker can be in any columns" {
     .replace("length 16", "length 20")
     .replace("action 1     left  space", "action 17-19 right *")
   expect written("", "1,11,Ann", moved) == " 001 0011 Ann...**A \n"
+}
+
+fn written_by_status(before: Str, after: Str) -> Text {
+  written(before, after, "{layout_text}\n{status_lines}", "tenant,code,name,account status")
+}
+
+test "the newly suspended are removed first, with their old values, in order among the leavers" {
+  expect written_by_status(
+    "6,66,Flo,overdue\n4,44,Di,current\n3,33,Cy,current\n2,22,Bo,current\n1,11,Ann,current",
+    "1,44,Ann,current\n2,55,Bob,overdue\n4,11,Di,overdue",
+  ) == """
+    D004 0044 Di....
+    D003 0033 Cy....
+    D002 0022 Bo....
+    C001 0044 Ann...
+
+    """
+}
+
+test "a restored tenant is added with their new values, once their code is free" {
+  expect written_by_status(
+    "1,11,Ann,overdue\n2,22,Bo,current",
+    "1,22,Anna,current\n2,11,Bo,current",
+  ) == "C002 0011 Bo....\nA001 0022 Anna..\n"
+}
+
+test "a tenant who's suspended or absent in each roster gets no record" {
+  expect written_by_status(each("", "1,11,Ann,overdue"), each("", "1,22,Anna,in lien")) == ""
 }
 
 type Input = old_roster | new_roster | layout
