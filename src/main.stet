@@ -159,7 +159,7 @@ fn run(options: Options) {
 
   file = update_file.between(before, after, layout)
   save(options.out.path(), file.bytes)
-  for line in summary.lines(file.updates, after.admitted) { tell(line) }
+  for line in summary.lines(file.updates, before, after) { tell(line) }
 }
 
 fn tell(message: Str) { io.print_error("{program}: {system.unquoted_line(message)}") }

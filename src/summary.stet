@@ -1,18 +1,28 @@
 // Tells the manager what an update file does, without showing any code.
 import ./controller { Action, Update }
-import ./roster { Roster }
+import ./listing { Listing }
+import ./roster
 
 fn count_of(action: Action, updates: [Update]) -> Text {
   updates.count(update => update.action == action).with_noun(action.name, "{action.name}s")
 }
 
-pub fn lines(updates: [Update], after: Roster) -> List<Text> {
+pub fn lines(updates: [Update], before: Listing, after: Listing) -> List<Text> {
   counts = Action.all.map(action => count_of(action, updates)).join(", ")
   var said: List<Text> = ["wrote {updates.size.with_noun("record", "records")} ({counts})"]
   for update in updates {
-    if update.action is :remove and after.tenants.has(update.tenant.id) {
+    if update.action is :remove and after.admitted.tenants.has(update.tenant.id) {
       id = roster.id_text(update.tenant.id)
       said.push("tenant {id} is removed and added back, to break a circle of codes")
+    }
+  }
+
+  for id in after.ids {
+    is_suspended = after.suspended.has(id)
+    if is_suspended != before.suspended.has(id) {
+      said.push(
+        "tenant {roster.id_text(id)} is {if is_suspended { "suspended" } else { "restored" }}"
+      )
     }
   }
 
