@@ -4,7 +4,7 @@ import server/scenarios {
   CommandResult, check_all_or_nothing, check_concurrent, read_file, run_command, write_file,
 }
 import ./model
-import ./samples { layout_text }
+import ./samples { layout_text, status_lines }
 
 const old_text = "tenant,code,name\n1,11,Ann\n2,22,Bo\n3,33,Cy\n4,44,Di\n"
 const new_text = "tenant,code,name\n1,22,Ann\n2,11,Bo\n4,44,Di\n5,33,Ed\n"
@@ -309,6 +309,12 @@ fn expect_run(
 ) {
   write_file("old.csv", "tenant,code\n{old_rows}")
   write_file("new.csv", new_file)
+  write_layout(settings)
+  result = run_command(command + option)
+  expect result.exit_code == exit_code and result.stdout == "" and result.stderr.contains(message)
+}
+
+fn write_layout(settings: Str) {
   write_file(
     "layout",
     """
@@ -322,8 +328,105 @@ fn expect_run(
       field code 9-14 right 0
       """,
   )
-  result = run_command(command + option)
-  expect result.exit_code == exit_code and result.stdout == "" and result.stderr.contains(message)
+}
+
+const unit_field = "field unit 16-19 left space"
+const by_unit_and_status = "length 19\n{unit_field}\nunits unit\n{status_lines}"
+
+// Runs on rosters as the office exports them, with a row for each unit.
+fn run_on_export(
+  old_rows: Str,
+  new_rows: Str,
+  settings: Str = by_unit_and_status,
+) -> CommandResult {
+  write_file("old.csv", "tenant,code,unit,account status\n{old_rows}")
+  write_file("new.csv", "tenant,code,unit,account status\n{new_rows}")
+  write_layout(settings)
+  run_command(command)
+}
+
+fn success(lines: [Str]) -> CommandResult {
+  CommandResult { stderr: lines.map(line => "gate-update: {line}\n").join("") }
+}
+
+test "one unit in lien suspends its tenant, and one who has paid is restored" with scenarios {
+  with_tool(() => {
+    expect run_on_export(
+      "101,481516,A7,current\n102,234200,A3,current\n101,481516,A10,current\n"
+        + "102,234200,A2,current\n103,907711,B7,overdue\n",
+      "101,481516,A7,current\n102,234200,A2,current\n102,234200,A3,In Lien\n"
+        + "103,907700,B7,current\n",
+    )
+      == success([
+        "wrote 3 records (1 add, 1 change, 1 remove)",
+        "tenant 00102 is suspended",
+        "tenant 00103 is restored",
+      ])
+    expect read_file("out") == "D 00102 234200 A2  \nC 00101 481516 A7  \nA 00103 907700 B7  \n"
+  })
+}
+
+test "any number may be suspended, with no units line" with scenarios {
+  with_tool(() => {
+    expect run_on_export(
+      "101,500001,A1,current\n102,500002,A2,current\n103,500003,A3,current\n"
+        + "104,500004,A4,current\n105,500005,A5,current\n",
+      "101,500002,A1,overdue\n102,500001,A2,current\n103,500003,A3,overdue\n"
+        + "104,500004,A4,overdue\n105,500005,A5,OVERDUE\n",
+      "length 19\n{unit_field}\n{status_lines}",
+    )
+      == success([
+        "wrote 5 records (0 adds, 1 change, 4 removes)",
+        "tenant 00101 is suspended",
+        "tenant 00103 is suspended",
+        "tenant 00104 is suspended",
+        "tenant 00105 is suspended",
+      ])
+  })
+}
+
+test "rows that move, and tenants who stay off the controller, need no record" with scenarios {
+  with_tool(() => {
+    expect run_on_export(
+      "101,500001,A1,current\n101,500001,B1,current\n102,500002,A2,overdue\n103,500003,A3,in lien\n",
+      "0101,500001,B1,current\n102,500009,A2,in lien\n104,500004,A4,overdue\n101,500001,A1,current\n",
+    ) == success(["wrote 0 records (0 adds, 0 changes, 0 removes)", "tenant 00104 is suspended"])
+    expect read_file("out") == ""
+  })
+}
+
+test "a reserved code, rows that differ and a bad status each stop the run" with scenarios {
+  (paid, owing) = ("101,500001,A1,current\n", "101,500001,A1,overdue\n")
+  with_tool(() => {
+    expect run_on_export(owing, "{owing}102,500001,A2,current\n")
+      == refusal("new.csv:3: the code is the same as on line 2")
+    expect run_on_export(
+      "{paid}101,500001,A2,current\n",
+      "{paid}101,500002,A2,current\n",
+      "length 19\nunits",
+    ) == refusal("new.csv:3: the code differs from the tenant's first row, on line 2")
+    expect run_on_export(paid, "101,500001,A1,auction\n")
+      == refusal("new.csv:2: the row has an unknown status")
+    expect run_on_export("101,500001,A1,auction\n", paid)
+      == refusal("old.csv:2: the row has an unknown status")
+    expect run_on_export(paid, "101,500001,A1,current")
+      == refusal("new.csv:2: the file may be cut short, so end it with a line break if it's whole")
+    expect read_file("out") is none
+  })
+}
+
+test "the rule for leavers counts tenants, suspended or not, and never rows" with scenarios {
+  with_tool(() => {
+    result = run_on_export(
+      "101,500001,A1,current\n102,500002,A2,overdue\n102,500002,B2,current\n"
+        + "103,500003,A3,in lien\n104,500004,A4,current\n104,500004,B4,current\n",
+      "101,500001,A1,current\n",
+    )
+    expect result.exit_code == 1 and result.stderr.contains(" 3 of 4 tenants ")
+    expect run_command("{command} --leavers 3")
+      == success(["wrote 1 record (0 adds, 0 changes, 1 remove)"])
+    expect read_file("out") == "D 00104 500004 A4  \n"
+  })
 }
 
 test "a bad layout stops the run" with scenarios {
