@@ -462,10 +462,21 @@ test "files that can't be read or written, and a wrong command line" with scenar
   })
 }
 
-// The messages are compared whole, so this also shows that none of them has a code.
 test "random layouts and rosters give what a plain model expects" (seed: u64) with scenarios {
   var rng = random.new(seed)
   format = model.random_format(edit rng)
+  check_against_model(edit rng, format)
+}
+
+test "random units and statuses give what a plain model expects" (seed: u64) with scenarios {
+  var rng = random.new(seed)
+  var format = model.random_format(edit rng)
+  format.add_accounts(edit rng)
+  check_against_model(edit rng, format)
+}
+
+// The messages are compared whole, so this also shows that none of them has a code or a status.
+fn check_against_model(edit rng: random.Rng, format: model.Format) {
   before = model.random_roster(edit rng, format, is_new: false)
   after = model.random_roster(edit rng, format, is_new: true)
   with_tool(() => {
@@ -481,7 +492,7 @@ test "random layouts and rosters give what a plain model expects" (seed: u64) wi
     }
 
     gone = format.leavers(before, after)
-    if model.objections(gone, before) is some(messages) {
+    if format.objections(gone, before) is some(messages) {
       expect result == refusal(messages.map(each => "new.csv: {each}").join("\ngate-update: "))
       expect read_file("out") is none
       result = run_command("{command} --leavers {gone.size}")

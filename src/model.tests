@@ -11,7 +11,15 @@ fn Column.padded(self, value: Str) -> Text {
 
 fn Column.cell_in(self, record: Str) -> Text { record[@start..@start + @width] }
 
-pub type Format { columns: List<Column>, length: Size, ending: (Text, Text), keys: Text? }
+// `units` is the rest of that line, if there is one.
+pub type Format {
+  columns: List<Column>,
+  length: Size,
+  ending: (Text, Text),
+  keys: Text?,
+  units: Text? = none,
+  has_status: Bool = false,
+}
 
 fn pick(edit rng: Rng, choices: [Str]) -> Text { choices[rng.below(choices.size)] }
 
@@ -32,6 +40,12 @@ pub fn random_format(edit rng: Rng) -> Format {
   Format { columns, length: end + rng.below(3), ending: endings[rng.below(4)], keys }
 }
 
+// Adds a units line, the lines for statuses, or both.
+pub fn Format.add_accounts(edit self, edit rng: Rng) {
+  @units = if rng.below(4) == 0 { none } else { pick(edit rng, ["", "name", "name"]) }
+  @has_status = @units is none or rng.below(4) > 0
+}
+
 pub fn Format.text(self) -> Text {
   var text = "marker remove DEL\nending {@ending.0}\nmarker add A\n"
   for column in @columns {
@@ -41,6 +55,11 @@ pub fn Format.text(self) -> Text {
   }
 
   if @keys is some(keys) { text.add("keys {keys}\n") }
+  if @units is some(name) { text.add("units {name}\n") }
+  if @has_status {
+    text.add("deny in lien\nstatus State\nallow Paid\ndeny late\n")
+  }
+
   text + "length {@length}\nmarker change CH\n"
 }
 
@@ -63,8 +82,13 @@ pub type RosterFile {
   pub readonly text: Text,
   pub readonly complaints: List<Text> = [],
   is_new: Bool,
-  tenants: List<Map<Text, Text>> = [],
-  first_lines: Map<(Text, Text), Int> = Map(),
+  rows: List<Map<Text, Text>> = [],
+  first_rows: Map<(Text, Text), (Int, Map<Text, Text>)> = Map(),  // Each with its line.
+}
+
+fn Column.is_same_in(self, one: Map<Text, Text>, other: Map<Text, Text>) -> Bool {
+  (first, second) = (one[@name], other[@name])
+  max(first.size, second.size) <= @width and @padded(first) == @padded(second)
 }
 
 // Returns what's wrong with a row that has all its cells, and remembers its tenant and code.
@@ -82,9 +106,19 @@ fn RosterFile.judge(edit self, values: Map<Text, Text>, line: Int, format: Forma
 
   for column in [format.column("tenant"), format.column("code")] {
     if not (1 <= values[column.name].size <= column.width) { continue }
-    first = copy @first_lines.get_or_insert((column.name, column.padded(values[column.name])), line)
-    if first != line {
+    key = (column.name, column.padded(values[column.name]))
+    (first, first_values) = copy @first_rows.get_or_insert(key, (line, values))
+    if first == line { continue }
+    if format.units is none
+        or first_values["tenant"] == ""
+        or not format.column("tenant").is_same_in(first_values, values) {
       repeated.push("the {column.name} is the same as on line {first}")
+    } else if column.name == "tenant" {
+      for other in format.columns {
+        if format.units != other.name and not other.is_same_in(first_values, values) {
+          repeated.push("the {other.name} differs from the tenant's first row, on line {first}")
+        }
+      }
     }
   }
 
@@ -120,6 +154,10 @@ fn RosterFile.add_row(
   }
 
   var damage = List<Text>()
+  if format.has_status and values["state"].lower_ascii() is not "paid" | "late" | "in lien" {
+    damage.push("the row has an unknown status")
+  }
+
   keys = format.keys else "0123456789"
   if @is_new and values["code"].chars.any(char => not keys.chars.has(char)) {
     damage.push("the code has a character that isn't on the keypad")
@@ -143,13 +181,15 @@ fn RosterFile.add_row(
   }
 
   if complaint is some(message) { @complaints.push("{line}: {message}") }
-  @tenants.push(values)
+  @rows.push(values)
   @text.add(cells.join(",") + ending)
 }
 
 // Deals six codes to some of six tenants. One roster in three is careless, and may have bad rows.
+// If the layout has units, a tenant has up to three rows, which may be anywhere.
 pub fn random_roster(edit rng: Rng, format: Format, is_new: Bool) -> RosterFile {
   var header: List<Text> = ["tenant", "code", "name", "note"]
+  if format.has_status { header.push("state") }
   var ids = "123456".char_list(), codes = "123456".char_list()
   rng.shuffle(edit header)
   rng.shuffle(edit ids)
@@ -160,6 +200,7 @@ pub fn random_roster(edit rng: Rng, format: Format, is_new: Bool) -> RosterFile 
     is_new,
   }
 
+  var rows = List<Map<Text, Text>>()
   for at, id in ids {
     if rng.below(6) == 0 { continue }
     var values = Map<Text, Text>()
@@ -168,31 +209,69 @@ pub fn random_roster(edit rng: Rng, format: Format, is_new: Bool) -> RosterFile 
     values["code"] = "9{codes[at]}"
     values["name"] = pick(edit rng, ["", "Al", "B,o"])
     values["note"] = pick(edit rng, ["ok", "café", "two\nlines"])
-    if is_careless and rng.below(2) == 0 {
-      name = pick(edit rng, ["tenant", "code", "name"])
-      values[name] = pick(edit rng, ["", "1", "01", "10", "91", "091", "910", "9876", "987654"])
-    }
-
     if rng.below(24) == 0 {
       values["code"] = pick(edit rng, ["A", "a", "#", "0"]) + "{codes[at]}"
     }
 
-    file.add_row(edit rng, values, header, format, is_careless, is_last: at == ids.size - 1)
+    for _ in 0..=if format.units is none { 0 } else { rng.below(3) } {
+      if format.units == "name" {
+        values["name"] = pick(edit rng, ["", "A7", "A10", "a1", "A7!"])
+      }
+
+      values["state"] = if rng.below(5) == 0 {
+        pick(edit rng, ["late", "In Lien"])
+      } else {
+        pick(edit rng, ["paid", "PAID"])
+      }
+
+      rows.push(values)
+    }
+  }
+
+  rng.shuffle(edit rows)
+  for at, row in rows {
+    var values = copy row
+    if is_careless and rng.below(2) == 0 {
+      name = pick(edit rng, header.filter(name => name != "note").map(name => name[..]))
+      values[name] = pick(edit rng, ["", "1", "01", "10", "91", "091", "910", "9876", "987654"])
+    }
+
+    file.add_row(edit rng, values, header, format, is_careless, is_last: at == rows.size - 1)
   }
 
   file
 }
 
+data Account { id: Text, entry: Text, is_suspended: Bool }
+
+// Returns the tenants of a roster that has no bad row, each in their first row's place.
+fn Format.accounts(self, file: RosterFile) -> List<Account> {
+  (tenant, name) = (@column("tenant"), @column("name"))
+  var ids = List<Text>()
+  for values in file.rows { ids.push_unique(tenant.padded(values["tenant"])) }
+  ids.map(id => {
+    rows = file.rows.filter(values => tenant.padded(values["tenant"]) == id)
+    Account {
+      id,
+      entry: @record(rows.sorted_by(values => name.padded(values["name"]))[0]),
+      is_suspended: @has_status and rows.any(values => values["state"].lower_ascii() != "paid"),
+    }
+  })
+}
+
+fn Format.admitted(self, file: RosterFile) -> List<Text> {
+  @accounts(file).filter(account => not account.is_suspended).map(account => account.entry)
+}
+
 // Returns the padded ids that are in `before` and not in `after`.
 pub fn Format.leavers(self, before: RosterFile, after: RosterFile) -> List<Text> {
-  column = @column("tenant")
-  staying = after.tenants.map(values => column.padded(values["tenant"]))
-  before.tenants.map(values => column.padded(values["tenant"])).filter(id => not staying.has(id))
+  staying = @accounts(after).map(account => account.id)
+  @accounts(before).map(account => account.id).filter(id => not staying.has(id))
 }
 
 // Returns what the command says if these are too many to leave without --leavers.
-pub fn objections(leavers: [Text], before: RosterFile) -> List<Text>? {
-  (count, total) = (leavers.size, before.tenants.size)
+pub fn Format.objections(self, leavers: [Text], before: RosterFile) -> List<Text>? {
+  (count, total) = (leavers.size, @accounts(before).size)
   if count <= 2 or count * 10 <= total { return none }
   leavers.map(id => "tenant {id.trim()} is no longer listed") + [
     "{count} of {total} tenants would leave, so rows may have been lost",
@@ -200,12 +279,33 @@ pub fn objections(leavers: [Text], before: RosterFile) -> List<Text>? {
   ]
 }
 
+// Returns what the summary says about those who are suspended or restored.
+fn Format.status_changes(self, before: RosterFile, after: RosterFile) -> Text {
+  were_suspended =
+    @accounts(before).filter(account => account.is_suspended).map(account => account.id)
+  var text = ""
+  for account in @accounts(after) {
+    start = "gate-update: tenant {account.id.trim()} is"
+    if account.is_suspended and not were_suspended.has(account.id) {
+      text.add("{start} suspended\n")
+    }
+
+    if not account.is_suspended and were_suspended.has(account.id) {
+      text.add("{start} restored\n")
+    }
+  }
+
+  text
+}
+
 // Plays the update file on a controller that starts with `before`, one record at a time. Returns
 // the summary that the command should have printed.
 pub fn Format.play(self, updates: Str, before: RosterFile, after: RosterFile) -> Text {
   (action, tenant, code) = (@column("action"), @column("tenant"), @column("code"))
-  goal = after.tenants.map(values => @record(values))
-  var gate = before.tenants.map(values => @record(values))
+  goal = @admitted(after)
+  var gate = @admitted(before)
+  first_removes =
+    gate.filter(held => not goal.any(other => tenant.cell_in(other) == tenant.cell_in(held)))
   var adds = 0, changes = 0, removes = 0, circles = ""
   size = @length + @ending.1.size
   expect updates.size % size == 0
@@ -214,6 +314,7 @@ pub fn Format.play(self, updates: Str, before: RosterFile, after: RosterFile) ->
     record = updates[start..start + @length]
     marker = action.cell_in(record)
     entry = "{record[..action.start]}{action.padded("")}{record[action.start + action.width..]}"
+    if first_removes.get(start / size) is some(removed) { expect entry == removed }
     held = gate
       .find_where(other => tenant.cell_in(other) == tenant.cell_in(entry))
       .map(at => gate.remove(at))
@@ -242,5 +343,5 @@ pub fn Format.play(self, updates: Str, before: RosterFile, after: RosterFile) ->
     changes.with_noun("change", "changes"),
     removes.with_noun("remove", "removes"),
   ]
-  "gate-update: wrote {records} ({counts.join(", ")})\n{circles}"
+  "gate-update: wrote {records} ({counts.join(", ")})\n{circles}{@status_changes(before, after)}"
 }
