@@ -18,6 +18,8 @@ field unit   25-32 right .
 """
 RECORD_LENGTH = 32
 
+BY_STATUS = "units unit\nstatus state\nallow paid\ndeny late\n"
+
 
 def write_roster(name, roster):
     with open(name, "w") as file:
@@ -29,6 +31,11 @@ def check(old, new, *options):
     """Checks the rules after every record, and returns how many records there were."""
     write_roster("old.csv", old)
     write_roster("new.csv", new)
+    return play(old, new, *options)
+
+
+def play(old, new, *options):
+    """Runs on the files as they are. The controller has to get from `old` to `new`."""
     command = [os.environ["PROGRAM"], "old.csv", "new.csv", "layout", "--out", "updates"]
     subprocess.run([*command, *options], check=True, capture_output=True, timeout=60)
     with open("updates", newline="") as file:
@@ -52,6 +59,18 @@ def check(old, new, *options):
 
     assert gate == new
     return len(updates) // RECORD_LENGTH
+
+
+def write_export(name, roster, late, rng):
+    """Gives each tenant two rows, far apart, and returns those whom the controller should hold."""
+    rows = []
+    for tenant, (code, unit) in roster.items():
+        states = rng.sample(["paid", "late" if tenant in late else "paid"], 2)
+        rows += [f"{unit},{tenant},{code},{states[0]}\n", f"Z{unit},{tenant},{code},{states[1]}\n"]
+    rng.shuffle(rows)
+    with open(name, "w") as file:
+        file.writelines(["unit,tenant,code,state\n", *rows])
+    return {tenant: entry for tenant, entry in roster.items() if tenant not in late}
 
 
 def refusal(rows):
@@ -104,3 +123,17 @@ assert check(start, {}, "--leavers", str(TENANTS)) == TENANTS, "everyone leaves"
 *named, count, advice = refusal([])
 assert [message.split()[3] for message in named] == list(start)
 assert f" {TENANTS} of {TENANTS} tenants " in count and advice.endswith(f"--leavers {TENANTS}")
+
+with open("layout", "a") as layout:
+    layout.write(BY_STATUS)
+
+# A third are late in each roster, which cuts one long circle into many chains.
+late_before, late_after = (set(rng.sample(list(start), TENANTS // 3)) for _ in range(2))
+held = write_export("old.csv", start, late_before, rng)
+play(held, write_export("new.csv", yard(lambda n: (n + 1) % TENANTS), late_after, rng))
+assert play(held, write_export("new.csv", start, start, rng)) == len(held), "everyone is suspended"
+
+with open("new.csv", "w") as file:
+    file.write("unit,tenant,code,state\n")
+    file.writelines(f"U{n},T0,7,paid\n" for n in reversed(range(TENANTS)))
+play(held, {"T0": (7, "U0")}, "--leavers", str(TENANTS - 1))
