@@ -56,6 +56,7 @@ pub fn Roster.remove_all(edit self, removed: Set<Id>) {
   claim @tenants.keys() == (old @tenants).keys().filter(id => not removed.has(id))
   claim every id, tenant in @tenants { (old @tenants).get(id) == tenant }
 
+  if removed.is_empty() { return }
   @tenants.retain((id, _) => not removed.has(id))
   @holders.retain((_, id) => not removed.has(id))
 }
