@@ -1,13 +1,16 @@
 // Reads a roster from CSV, whose first row names the columns.
+part proofs/roster_file
+
 import ./field { Field }
 import ./layout { Layout, Verdict, code_name, id_name }
 import ./listing { Listing }
 import ./mistake { Mistake, Mistakes }
 import ./roster { Code, Id, Role, Roster, Tenant }
 import ./roster_rules {
-  agrees_with, bad_lines, first_with, ids_in, is_entry_in, has_good_values, has_rows_inside,
-  is_good_header, is_good_row, is_listing_in, is_listing_of, has_denied_row, is_tenant_in,
-  is_valid_roster, key_in, names_in, suits_keypad, uses_last_column, value_in, verdict_in,
+  agrees_with, is_denied_in, has_own_code, is_unit_field, suits_tenant, bad_lines, first_with,
+  ids_in, is_entry_in, has_good_values, has_rows_inside, is_good_header, is_good_row, is_listing_in,
+  is_listing_of, has_denied_row, is_tenant_in, is_valid_roster, key_in, names_in, suits_keypad,
+  uses_last_column, value_in, verdict_in,
 }
 import ./sheet { Row }
 
@@ -159,10 +162,7 @@ fn collect(rows: [Row], header: Header, layout: Layout, role: Role) -> Listing? 
   var roster = Roster.new(), suspended = Set<Id>()
   for at, row in rows {
     invariant roster.tenants.keys() == ids_in(cells, at, header.bytes(), layout)
-    invariant every _, tenant in roster.tenants {
-      is_entry_in(tenant, cells[..at], header.bytes(), layout)
-    }
-
+    invariant sums_up(roster, cells, at, header.bytes(), layout)
     invariant every id: Id {
       suspended.has(id) == has_denied_row(id, cells[..at], header.bytes(), layout)
     }
@@ -174,17 +174,25 @@ fn collect(rows: [Row], header: Header, layout: Layout, role: Role) -> Listing? 
     }
 
     tenant = header.tenant(row, layout) catch _ { return none }
+    proof judging_tenant(roster, tenant, cells, at, header.bytes(), layout)
+    proof judging_code(roster, tenant, cells, at, header.bytes(), layout)
     header.check_is_undamaged(row, layout, role) catch _ { return none }
     if header.verdict(row, layout) == :deny { suspended.add(tenant.id) }
     if not roster.is_code_free_for(tenant) { return none }
     if roster.tenants.get(tenant.id) is some(entry) {
       if not layout.can_merge(tenant, entry) { return none }
-      if not layout.has_lower_unit(tenant, entry) { continue }
+      if not layout.has_lower_unit(tenant, entry) {
+        proof keeping_entry(roster, tenant, entry, cells, at, header.bytes(), layout)
+        continue
+      }
     }
 
+    spec before = roster
     roster.put(tenant)
+    proof putting_entry(before, roster, tenant, cells, at, header.bytes(), layout)
   }
 
+  proof finished_entries(roster, cells, header.bytes(), layout)
   Listing(roster, suspended)
 }
 
@@ -271,6 +279,9 @@ pub fn parse(text: Str, layout: Layout, role: Role) -> Listing {
   }
 
   claim if succeeds and role is :new_roster { layout.can_type_all(result.admitted) }
+  claim if succeeds {
+    every id: Id { result.suspended.has(id) == is_denied_in(id, text, layout) }
+  }
 
   // Once there's a good header, the mistakes are those of the bad rows: one for each, in order.
   claim if fails Mistakes(found) and sheet.read(text) returns rows {

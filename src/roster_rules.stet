@@ -255,6 +255,8 @@ pub spec fn has_denied_row(
 }
 
 pub spec fn is_denied_in(id: Id, text: [u8], layout: Layout) -> Bool {
+  opaque
+
   header = filled_rows(text).first() else return false
   has_denied_row(id, filled_rows(text)[1..], names_in(header), layout)
 }
@@ -277,4 +279,57 @@ pub spec fn is_listing_of(
 pub spec fn is_listing_in(listing: Listing, text: [u8], layout: Layout) -> Bool {
   header = filled_rows(text).first() else return false
   is_listing_of(listing, filled_rows(text)[1..], names_in(header), layout)
+}
+
+// The lemmas below check the rules above against what must never happen.
+
+// No code is in the rows of two tenants, whatever their statuses.
+pub proof fn codes_stay_reserved(
+  rows: [List<List<u8>>],
+  one: Int,
+  other: Int,
+  names: [List<u8>],
+  layout: Layout,
+  role: Role,
+) {
+  require is_good_row(rows, one, names, layout, role), is_good_row(rows, other, names, layout, role)
+  claim if key_in(rows[one], names, layout.code_field)
+      == key_in(rows[other], names, layout.code_field) {
+    key_in(rows[one], names, layout.id_field) == key_in(rows[other], names, layout.id_field)
+  }
+}
+
+// No row's tenant is left out, and nobody is made up.
+pub proof fn just_the_rows_are_listed(
+  id: Id,
+  rows: [List<List<u8>>],
+  count: Int,
+  names: [List<u8>],
+  layout: Layout,
+) {
+  require 0 <= count <= rows.size
+  claim ids_in(rows, count, names, layout).has(id)
+    == any at in 0..count { key_in(rows[at], names, layout.id_field) == id }
+}
+
+// Without a units line, each row is a tenant of its own.
+pub proof fn rows_are_merged_only_by_units(
+  rows: [List<List<u8>>],
+  count: Int,
+  names: [List<u8>],
+  layout: Layout,
+  role: Role,
+) {
+  require layout.units is :one_row, 0 <= count <= rows.size
+  require every at in 0..count { is_good_row(rows, at, names, layout, role) }
+  claim ids_in(rows, count, names, layout).size == count
+  claim every at in 0..count {
+    key_in(rows[at], names, layout.id_field) == ids_in(rows, count, names, layout)[at]
+  }
+
+  decreases count
+
+  if count > 0 {
+    rows_are_merged_only_by_units(rows, count - 1, names, layout, role)
+  }
 }
