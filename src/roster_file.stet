@@ -7,10 +7,10 @@ import ./listing { Listing }
 import ./mistake { Mistake, Mistakes }
 import ./roster { Code, Id, Role, Roster, Tenant }
 import ./roster_rules {
-  agrees_with, is_denied_in, has_own_code, is_unit_field, suits_tenant, bad_lines, first_with,
-  ids_in, is_entry_in, has_good_values, has_rows_inside, is_good_header, is_good_row, is_listing_in,
-  is_listing_of, has_denied_row, is_tenant_in, is_valid_roster, key_in, names_in, suits_keypad,
-  uses_last_column, value_in, verdict_in,
+  agrees_with, bad_lines, first_with, has_denied_row, has_good_values, has_one_column, has_own_code,
+  has_rows_inside, ids_in, is_denied_in, is_entry_in, is_good_header, is_good_row, is_listing_in,
+  is_listing_of, is_tenant_in, is_unit_field, is_valid_roster, key_in, names_in, suits_keypad,
+  suits_tenant, uses_last_column, value_in, verdict_in,
 }
 import ./sheet { Row }
 
@@ -53,6 +53,9 @@ fn check_is_one_row(row: Row) {
 fn commas_in(line: [u8]) -> Int { line.count(byte => byte == ',') }
 
 fn only_column(row: Row, names: [Text], name: Str) -> Size {
+  claim succeeds == has_one_column(names.map(each => each.bytes), name)
+  claim if succeeds { names.map(each => each.bytes).find(name.bytes) == result }
+
   at = names.find(name) else fail Mistake { line: none, message: "there's no column named {name}" }
   if names[at + 1..].has(name) { refuse(row, "two columns have the same name") }
   at

@@ -10,7 +10,7 @@ pub spec fn names_in(header: [List<u8>]) -> List<List<u8>> {
   header.map(heading => heading.trim().lower_ascii())
 }
 
-spec fn has_one_column(names: [List<u8>], name: [u8]) -> Bool {
+pub spec fn has_one_column(names: [List<u8>], name: [u8]) -> Bool {
   names.find(name) is some(at) and not names[at + 1..].has(name)
 }
 
@@ -179,6 +179,13 @@ pub spec fn bad_lines(
   role: Role,
 ) -> List<Int?> {
   decreases count
+  claim if result.is_empty() and count <= rows.size {
+    every at in 0..count {
+      rows[at].flaw is none
+        and is_good_row(rows.map(row => row.bytes()), at, names, layout, role)
+        and not (rows[at].is_unended and uses_last_column(names, layout))
+    }
+  }
 
   if count <= 0 or count > rows.size { return [] }
   earlier = bad_lines(rows, count - 1, names, layout, role)

@@ -93,15 +93,9 @@ proof fn judging_tenant(
       true
     }
 
-  prove first_with(tenant.id, rows, names, layout.id_field) is not none
-
   if first_with(tenant.id, rows, names, layout.id_field) is some(first) {
-    prove first <= at
     if roster.tenants.get(tenant.id) is some(entry) {
-      prove first < at
       agreeing(tenant, entry, rows[at], rows[first], names, layout)
-    } else {
-      prove first == at
     }
   }
 }
@@ -120,16 +114,12 @@ proof fn judging_code(
   claim has_own_code(rows, at, names, layout)
     == every id, other in roster.tenants { id == tenant.id or other.code != tenant.code }
 
-  prove first_with(tenant.code, rows, names, layout.code_field) is not none
-
   if first_with(tenant.code, rows, names, layout.code_field) is some(first) {
-    prove first <= at
     if first < at {
+      // The first row's tenant still holds the code, and a roster has only one holder for each.
       prove key_in(rows[first], names, layout.id_field) is some(id)
         and roster.tenants.get(id) is some(holder)
         and holder.code == tenant.code
-    } else {
-      prove every _, other in roster.tenants { other.code != tenant.code }
     }
   }
 }
@@ -172,9 +162,6 @@ proof fn keeping_entry(
     are_alike(tenant, entry, layout),
     not is_lower(tenant, entry, layout)
   claim sums_up(roster, rows, at + 1, names, layout)
-
-  standing_for_own(tenant, rows[at], names, layout)
-  standing_for_higher(entry, tenant, rows[at], names, layout)
 }
 
 proof fn putting_entry(
