@@ -27,12 +27,13 @@ earlier run is still there, unchanged, and after 3 it may be that one or the new
 A leaver is a tenant who's in OLD and not in NEW, which is also how a lost row looks. So the run
 stops, and names them, if there are more than two and they're more than a tenth of OLD's tenants.
 If they really have left, run it again with `--leavers N`. It then goes through if there are exactly
-N leavers, and otherwise stops, however few there are.
+N leavers, and otherwise stops, however few there are. Being suspended isn't leaving, but a
+suspended tenant who's missing from NEW is a leaver. The rule counts tenants, and never rows.
 
 ## Rosters
 A roster is a CSV file whose first row names its columns, in any order. It needs `tenant` (an id
 that stays with the tenant), `code`, and a column for each other field of the layout but `action`.
-Other columns are ignored.
+It also needs the status column, if the layout has one. Other columns are ignored.
 
     tenant,code,unit,name
     101,481516,A1,Ada Okafor
@@ -44,8 +45,8 @@ A code in NEW may have only the keypad's keys, even if it hasn't changed. It's j
 and before padding. A code in OLD needn't, so that one which can't be typed can be replaced.
 
 ## The layout
-Each line is one setting, and only `keys` has a default. A line that starts with `#` is a comment.
-[example/layout.txt](example/layout.txt) is a whole one.
+Each line is one setting, and those from `keys` on are optional. A line that starts with `#` is a
+comment. [example/layout.txt](example/layout.txt) is a whole one.
 
 | Line | What it says |
 |-|-|
@@ -54,13 +55,59 @@ Each line is one setting, and only `keys` has a default. A line that starts with
 | `marker add A` | What goes in the `action` field. There's one each for `add`, `change` and `remove`. |
 | `field code 9-14 right 0` | A field's name, its columns (counted from 1, and `9` for just one), the side that the value is on, and the character that pads it. |
 | `keys 0123456789ABCD` | All of the keypad's keys, as one word of printable ASCII. Case matters. Without this line, they're 0 to 9. |
+| `units unit` | A tenant may have several rows, which may differ only in this field. With `units` alone, they can't differ in any. It can't be `action`, `tenant` or `code`. |
+| `status Account Status` | The column that has each row's status. It can't also be a field, and needs at least one `allow` and one `deny`. |
+| `allow current` | A status that lets a tenant in. |
+| `deny in lien` | A status that suspends them. None can be both allowed and denied. |
 
 Write `space` for a padding or a marker that's a space. The fields `action`, `tenant` and `code` are
-required, and fields can't overlap.
+required, and fields can't overlap. The value of a `status`, an `allow` or a `deny` is the rest of
+its line, trimmed. It's printable ASCII, and can't be blank.
+
+## Several units, and suspending tenants
+With a `units` line, the rows that have the same padded id are one tenant, wherever they are. Each
+has to agree with the tenant's first, once they're padded, in every field but the one that's named.
+The controller gets their lowest padded value of that field, in ASCII order, so sorting the export
+changes no entry.
+
+With a `status` line, a tenant is suspended if any of their rows is denied. A cell is matched once
+it's trimmed, ignoring the case of A to Z, and one that's blank or in neither list stops the run.
+The controller holds only those who aren't suspended, so a tenant is removed when they're suspended,
+and added when they're restored. Meanwhile their rows are still checked, and their code stays
+reserved. Statuses work with or without `units`.
+
+The layout in [example/units](example/units) ends with these lines:
+
+    units unit
+    status Account Status
+    allow current
+    deny overdue
+    deny in lien
+
+There, 101 has given up unit A10, 102 is in lien on one of two units, and 103 has paid:
+
+    $ cd example/units
+    $ ../../out/gate-update old.csv new.csv layout.txt --out ../../tmp/updates.txt
+    gate-update: wrote 3 records (1 add, 1 change, 1 remove)
+    gate-update: tenant 00102 is suspended
+    gate-update: tenant 00103 is restored
+    $ cat ../../tmp/updates.txt
+    D 00102 234200 A2
+    C 00101 481516 A7
+    A 00103 907700 B7
+
+There are two limits:
+- **A lost overdue row lets its tenant back in.** If NEW still has an allowed row of theirs, and no
+  other that's denied, they aren't suspended. They aren't a leaver either, so nothing stops the run.
+- **When you first add or change these lines, OLD must allow exactly those whom the controller
+  holds.** Both rosters are read with the same layout. So a tenant who's denied in both gets no
+  record, and keeps getting in if the controller still has them. For that run, give everyone whom it
+  holds an allowed status in OLD, and deny or leave out the rest.
 
 ## What can't be noticed
 - **A few rows lost from NEW.** While the leavers are two or fewer, or at most a tenth of OLD, those
   tenants are removed. If you know how many have left, give `--leavers` on every run.
+- **Some of a tenant's rows lost from NEW.** They may be let back in, as above, or get another unit.
 - **A new tenant's row lost from NEW.** They aren't added, and aren't a leaver either.
 - **Any rows lost from OLD.** Such a tenant is added again if they stay, and is never removed if
   they left. The code that they hold can be given to somebody else.
@@ -71,26 +118,33 @@ required, and fields can't overlap.
 From the bytes that are read to the bytes that are saved, for any input:
 
 **Reading**
-- A roster has exactly one tenant for each row below its header, apart from blank rows, and each
-  value comes from the column of that name. No row is lost or made up.
-- A roster is accepted if, and only if, it's valid CSV with one column for each field, every row is
-  as long as the header, no row is a second header, no quoted cell looks as if it has rows inside
-  it, every value is printable and fits its field, and no tenant or code is blank or appears twice.
-  Also, the last tenant's row has to end with a line break if the last column is used, and each code
-  in NEW may have only the keypad's keys.
+- A roster has just the tenants of the rows below its header, apart from blank rows, each in their
+  first row's place. Without `units`, there's exactly one for each row. A tenant is suspended if,
+  and only if, one of their rows is denied. Each other tenant's entry has the values of their row
+  with the lowest unit, and each value comes from the column of that name.
+- A roster is accepted if, and only if, it's valid CSV with one column for each field and for any
+  status, every row is as long as the header, no row is a second header, no quoted cell looks as if
+  it has rows inside it, every value is printable and fits its field, every status is in a list, no
+  tenant or code is blank, and no code is in the rows of two tenants, suspended or not. A tenant may
+  have a second row only with `units`, and if it agrees with their first. Also, the last tenant's
+  row has to end with a line break if the last column is used, and each code in NEW may have only
+  the keypad's keys.
 - If a roster with a good header is refused, there's one mistake for each bad row that was read, and
   none for a good one. Printing them is only tested.
 - The layout has the length, the ending, the markers and the fields that its file's lines give, and
   no other field. Its fields don't overlap, and its markers differ. Its length is at most 10000, and
-  its keys are those of the `keys` line, or else the digits.
+  its keys are those of the `keys` line, or else the digits. Its units, its status column and what
+  it allows and denies are just what its lines say.
 
 **The order of the records**
 - After every record, no code belongs to two tenants, and after the last the controller holds
-  exactly the new roster. Working out that order always ends.
+  exactly NEW's tenants who aren't suspended. Working out that order always ends.
+- No record adds or changes a tenant who has a denied row in NEW, and after the last the controller
+  holds none of them.
 - No record adds a tenant who's there, changes or removes one who isn't, or touches one whose entry
   is already right.
-- A tenant who stays is removed only when everyone still to be updated needs a code that another
-  staying tenant holds, which is to say that only circles are left.
+- A tenant who stays and isn't suspended is removed only when everyone still to be updated needs a
+  code that another such tenant holds, which is to say that only circles are left.
 
 **Writing**
 - The file is those records, in that order, with each marker and each whole, padded value in its
@@ -99,36 +153,43 @@ From the bytes that are read to the bytes that are saved, for any input:
   OLD to the one in NEW, has the layout in LAYOUT, and goes to `--out`, once the system has said
   that `--out` is none of those three.
 - Nothing is saved if more than two tenants and more than a tenth of OLD leave, unless `--leavers`
-  gives their number. Nor is it if `--leavers` gives any other number.
+  gives their number. Nor is it if `--leavers` gives any other number. Suspended tenants count
+  like the rest.
 - Each add and change that's saved has a code that's made of the keypad's keys, and then padded. The
   padding needn't be a key.
 - With a valid command line, it exits with 0 exactly when the save succeeded, and with 1 or 2
   exactly when it didn't try to save.
 
-The proofs assume that the controller starts with the old roster and finds a tenant by the `tenant`
-field. They compare values once they're padded, so in a field that's padded with zeros, 0123 and 123
-are one code. src/controller.stet is the controller's model, and src/roster_rules.stet and
-src/layout_rules.stet say what the input files mean. The proofs also rely on the claims of Stet's
-own libraries, such as its CSV reader, and don't rule out a panic or running out of memory.
+The proofs assume that the controller starts with OLD's tenants who aren't suspended there, and
+finds a tenant by the `tenant` field. They compare values once they're padded, so in a field that's
+padded with zeros, 0123 and 123 are one code. src/controller.stet is the controller's model, and
+src/roster_rules.stet and src/layout_rules.stet say what the input files mean. The proofs also rely
+on the claims of Stet's own libraries, such as its CSV reader, and don't rule out a panic or running
+out of memory.
 
 ## What's only tested
 - Which argument is which, what `--leavers` takes as a number, that a valid layout file is accepted
   and an incomplete or malformed one isn't, the bytes that each ending stands for, and that valid
-  input does lead to a saved file.
+  input does lead to a saved file. That a blank status is unknown rests on this, since it takes a
+  malformed line to put one in a list.
+- That sorting a roster changes no entry.
 - That wherever a roster is cut off, each tenant who's read from it has their whole values.
 - That the checks for a second header and for rows inside a cell catch two rosters in one file, and
   up to three stray quotes in rows of the right length. Also that an older encoding can't make a
   field match the wrong column.
 - The messages and the summary: their words, their line numbers, the leavers that they name and
-  count, and that they show no code. So is where reading picks up after a row that isn't valid CSV,
-  and that a missing last line break is still reported then. The whole command is compared with a
-  plain model, on random layouts and rosters with and without mistakes.
-- That no file could be shorter, that only one staying tenant is locked out at a time, that leavers
-  come first and circles last, and who breaks each circle. This is tried on every pair of rosters
-  with up to four tenants and four codes, and on random larger ones.
+  count, who they call suspended or restored, and that they show no code or status cell. So is where
+  reading picks up after a row that isn't valid CSV, and that a missing last line break is still
+  reported then. The whole command is compared with a plain model, on random layouts and rosters
+  with and without units, statuses and mistakes. That also checks that the removes of leavers and
+  the newly suspended come first, in OLD's order.
+- That no file could be shorter, that circles lock out only one tenant at a time, that leavers come
+  first and circles last, and who breaks each circle. This is tried on every pair of rosters with up
+  to four tenants and four codes, and on random larger ones.
 - That a crash, a power cut or a failing disk leaves the earlier update file or the whole new one,
   and that two runs at once don't mix their records.
-- The built program, on chains, circles, swaps, leavers and refused rosters of 200,000 tenants.
+- The built program, on chains, circles, swaps, leavers, suspensions and refused rosters of 200,000
+  tenants, and on one tenant with 200,000 rows.
 
 ## What's checked at run time
 Indexes, arithmetic and preconditions that the compiler couldn't prove safe. `stet check -v` lists

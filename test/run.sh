@@ -29,6 +29,12 @@ printf '%-40s\r\n' \
 expect_exit 0 "$PROGRAM" "$example/old.csv" "$example/new.csv" "$example/layout.txt" --out updates
 cmp expected updates
 
+units=$example/units
+printf '%-19s\n' 'D 00102 234200 A2' 'C 00101 481516 A7' 'A 00103 907700 B7' > expected
+expect_exit 0 "$PROGRAM" "$units/old.csv" "$units/new.csv" "$units/layout.txt" --out updates
+cmp expected updates
+expect_text err 'tenant 00102 is suspended'
+
 { cat "$example/new.csv"; echo '107,118844,D4,Gus Tan'; } > duplicate.csv
 expect_exit 1 "$PROGRAM" "$example/old.csv" duplicate.csv "$example/layout.txt" --out refused
 expect_text err 'duplicate.csv:7: the code is the same as on line 5'
