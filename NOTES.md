@@ -1,7 +1,11 @@
 # Notes
 
 ## Open questions
-None.
+- **What should `--first` do if somebody else holds the tenant's new code?** The ticket puts their
+  record first, but that would give one code to two tenants, against rule 1. For now, the records
+  that free the code go first, and theirs comes straight after. If they're in a circle, all of it
+  goes first, so that nobody stays locked out for the rest of the file (rule 4). The summary then
+  gives their record's number, and doesn't say that they go first. The run could stop instead.
 
 ## Rules that must always hold
 1. After every single record, no code belongs to two tenants.
@@ -20,6 +24,8 @@ None.
 8. No add or change carries a code that the keypad can't type.
 9. No record adds or changes a tenant who has a denied row in the new roster, and after the last the
    controller holds none of them.
+10. Whoever `--first` names, a file that's written leaves the controller with the same entries as it
+    would without. Without `--first`, no record is moved and the summary has no line about it.
 
 ## Other rules
 - An add or a change carries all of the tenant's new values, and a remove all of their old ones.
@@ -31,12 +37,19 @@ None.
 - Those who left or are newly suspended are removed first, together, in the old roster's order. Then
   chains are unwound, and circles come last. The member of a circle who's first in the new roster is
   the one who's removed and added back.
+- `--first` only moves records to the front of that order: the named tenant's, those of whoever holds
+  their new code, those of whoever holds that one's, and so on. The moved records keep their order,
+  and so do the rest. It doesn't change who breaks a circle, even if that's the named tenant.
+- A message about `--first` doesn't repeat an ID that names no tenant, since it may be a code. An ID
+  that isn't printable ASCII can't fit its field, and a blank one has only what trimming drops.
+- `--first` can't be repeated, even with the same ID. If another option is, its last value counts.
 - A tenant's place in a roster is their first row's, and their entry has their lowest padded value
   of the field that `units` names, even if that's blank.
 - A code is reserved within one roster. One that a suspended tenant had in the old roster can go to
   somebody else in the new, once that tenant has left or has another.
-- The summary's lines about suspended and restored tenants come last, together, in the new roster's
-  order. A suspended newcomer has one, though they get no record.
+- The summary's lines about suspended and restored tenants come together, in the new roster's
+  order, and only the line for `--first` follows them. A suspended newcomer has one, though they get
+  no record.
 - Equal rosters give an empty file. A roster with only its header is valid, and as the new roster it
   makes everyone a leaver.
 - Leavers are found by padded id, and only once the layout and both rosters are valid. A stop names
