@@ -1,16 +1,8 @@
 import random
-import ./controller { Action }
-import ./samples { roster_of }
-
-table sign(action: Action) -> Str {
-  :add    => "+"
-  :change => "~"
-  :remove => "-"
-}
+import ./samples { all_rosters, random_roster, roster_of, words_for }
 
 fn planned(before: Str, after: Str) -> List<Text> {
-  updates_between(roster_of(before), roster_of(after))
-    .map(update => "{sign(update.action)}{update.tenant.row.utf8_lossy()}")
+  words_for(updates_between(roster_of(before), roster_of(after)))
 }
 
 test "tenants who don't change get no record" {
@@ -96,20 +88,6 @@ fn check_against_model(before: [Text], after: [Text]) {
   expect records.size == leavers + entries + circles
 }
 
-// Lists every way to give some of these tenants different codes.
-fn all_rosters(ids: Str, codes: Str) -> List<List<Text>> {
-  var rosters: List<List<Text>> = [[]]
-  for id in ids.chars {
-    for shorter in copy rosters {
-      for code in codes.chars {
-        if not shorter.any(word => word.chars.has(code)) { rosters.push(shorter + ["{id}{code}"]) }
-      }
-    }
-  }
-
-  rosters
-}
-
 test "every pair of rosters with up to four tenants and four codes" {
   set_time_limit(120s)
   rosters = all_rosters("abcd", "1234")
@@ -117,18 +95,6 @@ test "every pair of rosters with up to four tenants and four codes" {
   for before in rosters {
     for after in rosters { check_against_model(before, after) }
   }
-}
-
-// Deals ten codes to some of nine tenants, in a random order and with random details.
-fn random_roster(edit rng: random.Rng) -> List<Text> {
-  var codes = "0123456789".char_list(), words = List<Text>()
-  rng.shuffle(edit codes)
-  for at, id in "abcdefghi".char_list() {
-    if rng.below(10) > 0 { words.push("{id}{codes[at]}{rng.below(2)}") }
-  }
-
-  rng.shuffle(edit words)
-  words
 }
 
 test "larger rosters, in any order" (seed: u64) {

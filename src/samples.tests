@@ -1,4 +1,6 @@
 // Tenants, rosters and a layout for tests.
+import random
+import ./controller { Action, Update }
 import ./listing { Listing }
 import ./roster { Id, Roster, Tenant }
 
@@ -26,6 +28,43 @@ pub fn listing_of(words: Str) -> Listing {
   }
 
   Listing(roster_of(words), suspended)
+}
+
+// Lists every way to give some of these tenants different codes.
+pub fn all_rosters(ids: Str, codes: Str) -> List<List<Text>> {
+  var rosters: List<List<Text>> = [[]]
+  for id in ids.chars {
+    for shorter in copy rosters {
+      for code in codes.chars {
+        if not shorter.any(word => word.chars.has(code)) { rosters.push(shorter + ["{id}{code}"]) }
+      }
+    }
+  }
+
+  rosters
+}
+
+// Deals ten codes to some of nine tenants, in a random order and with random details.
+pub fn random_roster(edit rng: random.Rng) -> List<Text> {
+  var codes = "0123456789".char_list(), words = List<Text>()
+  rng.shuffle(edit codes)
+  for at, id in "abcdefghi".char_list() {
+    if rng.below(10) > 0 { words.push("{id}{codes[at]}{rng.below(2)}") }
+  }
+
+  rng.shuffle(edit words)
+  words
+}
+
+table sign(action: Action) -> Str {
+  :add    => "+"
+  :change => "~"
+  :remove => "-"
+}
+
+// Writes each update as a word such as "+a1".
+pub fn words_for(updates: [Update]) -> List<Text> {
+  updates.map(update => "{sign(update.action)}{update.tenant.row.utf8_lossy()}")
 }
 
 pub const layout_text = """
