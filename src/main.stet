@@ -1,4 +1,4 @@
-// gate-update OLD NEW LAYOUT --out FILE [--leavers N]
+// gate-update OLD NEW LAYOUT --out FILE [--leavers N] [--first ID]
 import cli
 import io
 import system
@@ -9,6 +9,7 @@ import ./layout_rules { is_layout_in }
 import ./leavers
 import ./listing { Listing }
 import ./mistake { Mistake }
+import ./priority
 import ./roster { Id, Role }
 import ./roster_file
 import ./roster_rules { is_denied_in, is_listing_in, is_valid_roster }
@@ -25,6 +26,7 @@ data Options {
   layout: cli.File,         // the shape of its records
   out: cli.File,            // where to write the update file
   leavers: leavers.Count?,  // exactly how many tenants are in OLD and not in NEW
+  first: priority.Name?,    // the one tenant whose record should go first
 }
 
 Options is cli.Cli {
@@ -32,7 +34,8 @@ Options is cli.Cli {
   new_roster as "NEW",
   layout as "LAYOUT",
   out as "-o --out FILE",
-  leavers as "--leavers N"
+  leavers as "--leavers N",
+  first as "--first ID"
 }
 
 type Failure = refused(name: Text, mistakes: List<Mistake>) | unusable(Text) | unwritten(Text)
@@ -66,7 +69,7 @@ claim before save(out, bytes) {
       and is_known_to_differ(options.old_roster, out)
       and is_known_to_differ(options.new_roster, out)
       and is_known_to_differ(options.layout, out)
-      and any update_file.between(before, after, layout) returned file {
+      and any update_file.between(before, after, layout, _) returned file {
         bytes == file.bytes
           and is_layout_from(layout, options.layout)
           and is_roster_from(before, options.old_roster, layout, :old_roster)
@@ -78,7 +81,7 @@ claim before save(out, bytes) {
 
 // No add or change carries a code that the keypad can't type.
 claim before save(_, bytes) {
-  any update_file.between(_, _, layout) returned file {
+  any update_file.between(_, _, layout, _) returned file {
     bytes == file.bytes and update_file.can_all_be_typed(file.updates, layout)
   }
 }
@@ -87,7 +90,7 @@ claim before save(_, bytes) {
 // holds none of them.
 claim before save(_, bytes) {
   any cli.read<Options>(_, _, _, _, _) returned options {
-    any update_file.between(before, _, layout) returned file {
+    any update_file.between(before, _, layout, _) returned file {
       bytes == file.bytes and any io.read(path, _) returned text {
         path == options.new_roster.path() and every id: Id {
           if is_denied_in(id, text.utf8_lossy(), layout) {
@@ -124,6 +127,17 @@ fn read_roster(file: cli.File, layout: Layout, role: Role) -> Listing {
   }
 }
 
+// cli keeps an option's last value, and can only reject repeats of all the options or of none.
+fn check_first_is_not_repeated() {
+  var count = 0
+  for argument in Env.args() {
+    if argument == "--" { break }
+    if argument.cut('=').0 == "--first" { count += 1 }
+  }
+
+  if count > 1 { fail Failure.unusable("--first can only be given once") }
+}
+
 fn check_out_is_not_an_input(options: Options) {
   for input in [options.old_roster, options.new_roster, options.layout] {
     is_same = io.is_same_file(input.path(), options.out.path()) catch e {
@@ -149,6 +163,7 @@ fn save(out: Path, bytes: [u8]) {
 }
 
 fn run(options: Options) {
+  check_first_is_not_repeated()
   check_out_is_not_an_input(options)
   layout = read_layout(options.layout)
   before = read_roster(options.old_roster, layout, :old_roster)
@@ -157,9 +172,13 @@ fn run(options: Options) {
     fail Failure.refused("{options.new_roster.path()}", mistakes.all)
   }
 
-  file = update_file.between(before, after, layout)
+  first = priority.find(options.first, layout.id_field, before, after) catch mistake {
+    fail Failure.refused("--first", [mistake])
+  }
+
+  file = update_file.between(before, after, layout, first)
   save(options.out.path(), file.bytes)
-  for line in summary.lines(file.updates, before, after) { tell(line) }
+  for line in summary.lines(file.updates, before, after, first) { tell(line) }
 }
 
 fn tell(message: Str) { io.print_error("{program}: {system.unquoted_line(message)}") }

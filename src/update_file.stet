@@ -4,6 +4,8 @@ import ./field { is_printable }
 import ./layout { Layout, is_in_any }
 import ./listing { Listing }
 import ./plan
+import ./priority
+import ./roster { Id }
 
 pub data UpdateFile { updates: List<Update>, bytes: List<u8> }
 
@@ -62,14 +64,18 @@ fn record_of(update: Update, layout: Layout) -> List<u8> {
   record
 }
 
-pub fn between(before: Listing, after: Listing, layout: Layout) -> UpdateFile {
+pub fn between(before: Listing, after: Listing, layout: Layout, first: Id? = none) -> UpdateFile {
   proved require layout.describes_all(before.admitted) and layout.describes_all(after.admitted)
   claim is_right_plan(before.admitted, after.admitted, result.updates)
   claim every id in after.suspended { keeps_out(id, before.admitted, result.updates) }
   claim spells(result.bytes, result.updates, layout)
   claim if layout.can_type_all(after.admitted) { can_all_be_typed(result.updates, layout) }
 
-  updates = plan.updates_between(before.admitted, after.admitted)
+  var updates = plan.updates_between(before.admitted, after.admitted)
+  if first is some(id) {
+    updates = priority.put_first(id, updates, before.admitted, after.admitted)
+  }
+
   var bytes = List<u8>()
   for update in updates { bytes.append(record_of(update, layout)) }
 
