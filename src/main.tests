@@ -610,6 +610,7 @@ test "random units and statuses give what a plain model expects" (seed: u64) wit
 fn check_against_model(edit rng: random.Rng, format: model.Format) {
   before = model.random_roster(edit rng, format, is_new: false)
   after = model.random_roster(edit rng, format, is_new: true)
+  first = model.random_id(edit rng)
   with_tool(() => {
     write_file("layout", format.text())
     write_file("old.csv", before.text)
@@ -631,6 +632,18 @@ fn check_against_model(edit rng: random.Rng, format: model.Format) {
 
     updates = read_file("out") else panic("nothing was written: {result.stderr}")
     expect result == CommandResult { stderr: format.play(updates, before, after) }
+
+    result = run_command("{command} --leavers {gone.size} --first '{first}'")
+    id = format.named(first, before, after) else {
+      expect result.exit_code == 1 and result.stderr.contains("names no tenant")
+      expect read_file("out") == updates
+      return
+    }
+
+    (moved, last_line) = format.with_first(id, updates, before)
+    expect read_file("out") == moved
+    expect result
+      == CommandResult { stderr: format.play(moved, before, after, has_first: true) + last_line }
   })
 }
 

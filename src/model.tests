@@ -300,7 +300,13 @@ fn Format.status_changes(self, before: RosterFile, after: RosterFile) -> Text {
 
 // Plays the update file on a controller that starts with `before`, one record at a time. Returns
 // the summary that the command should have printed.
-pub fn Format.play(self, updates: Str, before: RosterFile, after: RosterFile) -> Text {
+pub fn Format.play(
+  self,
+  updates: Str,
+  before: RosterFile,
+  after: RosterFile,
+  has_first: Bool = false,
+) -> Text {
   (action, tenant, code) = (@column("action"), @column("tenant"), @column("code"))
   goal = @admitted(after)
   var gate = @admitted(before)
@@ -314,7 +320,10 @@ pub fn Format.play(self, updates: Str, before: RosterFile, after: RosterFile) ->
     record = updates[start..start + @length]
     marker = action.cell_in(record)
     entry = "{record[..action.start]}{action.padded("")}{record[action.start + action.width..]}"
-    if first_removes.get(start / size) is some(removed) { expect entry == removed }
+    if not has_first and first_removes.get(start / size) is some(removed) {
+      expect entry == removed
+    }
+
     held = gate
       .find_where(other => tenant.cell_in(other) == tenant.cell_in(entry))
       .map(at => gate.remove(at))
@@ -344,4 +353,49 @@ pub fn Format.play(self, updates: Str, before: RosterFile, after: RosterFile) ->
     removes.with_noun("remove", "removes"),
   ]
   "gate-update: wrote {records} ({counts.join(", ")})\n{circles}{@status_changes(before, after)}"
+}
+
+// Spells an id for --first, which may be nobody's or too wide.
+pub fn random_id(edit rng: Rng) -> Text {
+  id = "{1 + rng.below(7)}"
+  pick(edit rng, [id, id, id, " {id} ", "0{id}", "{id}0", "00{id}0"])
+}
+
+// Returns the padded id, or none if it names no tenant.
+pub fn Format.named(self, given: Str, before: RosterFile, after: RosterFile) -> Text? {
+  tenant = @column("tenant")
+  if given.trim().size > tenant.width { return none }
+  id = tenant.padded(given.trim())
+  if (@accounts(before) + @accounts(after)).any(account => account.id == id) { id } else { none }
+}
+
+// Returns what --first should make of the usual file, and the summary's last line.
+pub fn Format.with_first(self, id: Str, usual: Str, before: RosterFile) -> (Text, Text) {
+  (action, tenant, code) = (@column("action"), @column("tenant"), @column("code"))
+  size = @length + @ending.1.size
+  records = List.filled_by(usual.size / size, at => copy usual[at * size..(at + 1) * size])
+  var moved: List<Text> = [id]
+  for _ in records {
+    for record in records {
+      if action.cell_in(record) == action.padded("DEL") { continue }
+      for held in @admitted(before) {
+        if moved.has(tenant.cell_in(record)) and code.cell_in(held) == code.cell_in(record) {
+          moved.push_unique(tenant.cell_in(held))
+        }
+      }
+    }
+  }
+
+  ordered = records.sorted_by(record => not moved.has(tenant.cell_in(record)))
+  var place = "has no record"
+  for at, record in ordered {
+    if tenant.cell_in(record) != id { continue }
+    place = if moved.size == 1 {
+      "goes first"
+    } else {
+      "has to wait for their new code, and gets it in record {at + 1}"
+    }
+  }
+
+  (ordered.join(""), "gate-update: tenant {id.trim()} {place}\n")
 }

@@ -94,6 +94,13 @@ def check_refused(rows, bad_lines):
     assert [int(message.split(":")[2]) for message in refusal(rows)] == list(bad_lines)
 
 
+def place_of(tenant):
+    """Returns the number of the tenant's last record in the update file, counted from 1."""
+    with open("updates") as file:
+        updates = file.read()
+    return updates.rindex(tenant.ljust(8)) // RECORD_LENGTH + 1
+
+
 def yard(code_for):
     return {f"T{n}": (code_for(n), f"U{n}") for n in range(TENANTS)}
 
@@ -113,6 +120,16 @@ assert check(start, yard(lambda n: (n + 1) % TENANTS)) == TENANTS + 1, "one long
 assert check(start, yard(lambda n: n ^ 1)) == TENANTS * 3 // 2, "everyone swaps"
 rng = random.Random(1)
 check(random_yard(rng), random_yard(rng))
+
+# With --first, a tenant waits for all of their own chain or circle, and for nobody else.
+for new, first, place in [
+    (yard(lambda n: n + 1), "T0", TENANTS),
+    (yard(lambda n: (n + 1) % TENANTS), "T0", TENANTS + 1),
+    (yard(lambda n: n ^ 1), f"T{TENANTS - 1}", 2),
+    (yard(lambda n: n + TENANTS), f"T{TENANTS - 1}", 1),
+]:
+    check(start, new, "--first", first)
+    assert place_of(first) == place
 
 # Reading starts again after each stray quote, which mustn't make it slow.
 check_refused((f'"U,T{n},{n}' for n in range(TENANTS)), range(2, TENANTS + 2))
