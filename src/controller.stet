@@ -44,15 +44,21 @@ pub spec fn has_only_circles_left(gate: SpecMap<Id, Tenant>, goal: Roster) -> Bo
     }
 }
 
-// An update never touches an entry that's right, and never writes one that's wrong. It removes a
-// tenant who stays only to break a circle.
-pub spec fn is_needed(gate: SpecMap<Id, Tenant>, goal: Roster, update: Update) -> Bool {
+// An update never touches an entry that's right, and never writes one that's wrong.
+pub spec fn is_on_course(gate: SpecMap<Id, Tenant>, goal: Roster, update: Update) -> Bool {
   id = update.tenant.id
   gate.get(id) != goal.tenants.get(id) and match update.action {
     :add | :change => goal.tenants.get(id) == update.tenant
     :remove => gate.get(id) == update.tenant
-      and (not goal.tenants.has(id) or has_only_circles_left(gate, goal))
   }
+}
+
+// Besides that, it removes a tenant who stays only to break a circle.
+pub spec fn is_needed(gate: SpecMap<Id, Tenant>, goal: Roster, update: Update) -> Bool {
+  is_on_course(gate, goal, update)
+    and (update.action is not :remove
+      or not goal.tenants.has(update.tenant.id)
+      or has_only_circles_left(gate, goal))
 }
 
 // Rule 9 of NOTES.md, for one tenant.
@@ -71,6 +77,20 @@ pub spec fn is_safe_so_far(start: Roster, goal: Roster, updates: [Update]) -> Bo
   every at, update in updates {
     is_accepted(gate_after(start, updates[..at]), update)
       and is_needed(gate_after(start, updates[..at]), goal, update)
+      and shares_no_code(gate_after(start, updates[..at + 1]))
+  }
+}
+
+// All that `is_right_plan` says, except that circles wait until last, since --first may move one.
+pub spec fn is_sound_plan(start: Roster, goal: Roster, updates: [Update]) -> Bool {
+  is_sound_so_far(start, goal, updates)
+    and every id: Id { gate_after(start, updates).get(id) == goal.tenants.get(id) }
+}
+
+pub spec fn is_sound_so_far(start: Roster, goal: Roster, updates: [Update]) -> Bool {
+  every at, update in updates {
+    is_accepted(gate_after(start, updates[..at]), update)
+      and is_on_course(gate_after(start, updates[..at]), goal, update)
       and shares_no_code(gate_after(start, updates[..at + 1]))
   }
 }

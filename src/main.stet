@@ -79,6 +79,17 @@ claim before save(out, bytes) {
   }
 }
 
+// The tenant who's put first is the one that --first names, and is in one of the rosters. Without
+// the option, nobody is.
+claim before save(_, bytes) {
+  any cli.read<Options>(_, _, _, _, _) returned options {
+    any update_file.between(before, after, layout, first) returned file {
+      bytes == file.bytes
+        and priority.is_named(first, options.first, layout.id_field, before, after)
+    }
+  }
+}
+
 // No add or change carries a code that the keypad can't type.
 claim before save(_, bytes) {
   any update_file.between(_, _, layout, _) returned file {

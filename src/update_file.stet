@@ -1,5 +1,5 @@
 // Turns two rosters into the bytes that the controller reads.
-import ./controller { Action, Update, is_right_plan, keeps_out }
+import ./controller { Action, Update, is_right_plan, is_sound_plan, keeps_out }
 import ./field { is_printable }
 import ./layout { Layout, is_in_any }
 import ./listing { Listing }
@@ -66,7 +66,16 @@ fn record_of(update: Update, layout: Layout) -> List<u8> {
 
 pub fn between(before: Listing, after: Listing, layout: Layout, first: Id? = none) -> UpdateFile {
   proved require layout.describes_all(before.admitted) and layout.describes_all(after.admitted)
-  claim is_right_plan(before.admitted, after.admitted, result.updates)
+  claim is_sound_plan(before.admitted, after.admitted, result.updates)
+  claim if plan.updates_between(before.admitted, after.admitted) returns usual {
+    is_right_plan(before.admitted, after.admitted, usual)
+      and if first is some(id) {
+        priority.is_put_first(id, result.updates, usual, before.admitted, after.admitted)
+      } else {
+        result.updates == usual
+      }
+  }
+
   claim every id in after.suspended { keeps_out(id, before.admitted, result.updates) }
   claim spells(result.bytes, result.updates, layout)
   claim if layout.can_type_all(after.admitted) { can_all_be_typed(result.updates, layout) }
@@ -74,6 +83,10 @@ pub fn between(before: Listing, after: Listing, layout: Layout, first: Id? = non
   var updates = plan.updates_between(before.admitted, after.admitted)
   if first is some(id) {
     updates = priority.put_first(id, updates, before.admitted, after.admitted)
+  }
+
+  prove every update in updates {
+    update.action is :remove or after.admitted.tenants.has(update.tenant.id)
   }
 
   var bytes = List<u8>()
