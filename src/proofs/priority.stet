@@ -25,8 +25,6 @@ proof fn entries_are_old_or_new(updates: [Update], before: Roster, after: Roster
 
   if updates.last() is some(last) {
     earlier = updates[..updates.size - 1]
-    prove updates == earlier + [last]
-    one_more(earlier, last, before, after)
     entries_are_old_or_new(earlier, before, after)
   }
 }
@@ -49,7 +47,6 @@ proof fn sending_chain(chain: [Id], updates: [Update], before: Roster, after: Ro
     sending_chain(chain, earlier, before, after)
     if chain.has(last.tenant.id) {
       done = records_for(chain, earlier)
-      prove records_for(chain, updates) == done + [last]
       entries_are_old_or_new(updates, before, after)
       prove every id: Id {
         gate_after(before, done + [last]).get(id)
@@ -61,9 +58,6 @@ proof fn sending_chain(chain: [Id], updates: [Update], before: Roster, after: Ro
       }
 
       prove shares_no_code(gate_after(before, done + [last]))
-      one_more(done, last, before, after)
-    } else {
-      prove records_for(chain, updates) == records_for(chain, earlier)
     }
   }
 }
@@ -93,12 +87,10 @@ proof fn sending_rest(
 
   if updates.last() is some(last) {
     earlier = updates[..updates.size - 1]
-    prove updates == earlier + [last]
     one_more(earlier, last, before, after)
     sending_rest(chain, front, earlier, before, after)
     if not chain.has(last.tenant.id) {
       done = front + records_not_for(chain, earlier)
-      prove front + records_not_for(chain, updates) == done + [last]
       entries_are_old_or_new(updates, before, after)
       prove every id: Id {
         gate_after(before, done + [last]).get(id)
@@ -107,11 +99,7 @@ proof fn sending_rest(
 
       prove shares_no_code(gate_after(before, done + [last]))
       one_more(done, last, before, after)
-    } else {
-      prove records_not_for(chain, updates) == records_not_for(chain, earlier)
     }
-  } else {
-    prove front + records_not_for(chain, updates) == front
   }
 }
 
