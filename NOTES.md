@@ -37,9 +37,9 @@
 - Those who left or are newly suspended are removed first, together, in the old roster's order. Then
   chains are unwound, and circles come last. The member of a circle who's first in the new roster is
   the one who's removed and added back.
-- `--first` only moves records to the front of that order: the named tenant's, those of whoever holds
-  their new code, those of whoever holds that one's, and so on. The moved records keep their order,
-  and so do the rest. It doesn't change who breaks a circle, even if that's the named tenant.
+- `--first` only moves records to the front of that order: the named tenant's, those of whoever
+  holds their new code, those of whoever holds that one's, and so on. The moved records keep their
+  order, and so do the rest. It doesn't change who breaks a circle, even if that's the named tenant.
 - A message about `--first` doesn't repeat an ID that names no tenant, since it may be a code. An ID
   that isn't printable ASCII can't fit its field, and a blank one has only what trimming drops.
 - `--first` can't be repeated, even with the same ID. If another option is, its last value counts.

@@ -18,10 +18,11 @@ Build it with `stet release -o out/gate-update`, and try it on the example:
     C 00102 481516 A2   Ben Ruiz
     A 00101 234200 A1   Ada Okafor
 
-It exits with 0 if the file was written, 1 for a mistake in a roster or the layout or for unexpected
-leavers, 2 for a wrong command line, a file that can't be read or an `--out` that can't be looked
-up, and 3 if writing the output fails. Only send the update file after 0. After 1 or 2, one from an
-earlier run is still there, unchanged, and after 3 it may be that one or the new one.
+It exits with 0 if the file was written, 1 for a mistake in a roster or the layout, for unexpected
+leavers or for a `--first` that names no tenant, 2 for a wrong command line, a file that can't be
+read or an `--out` that can't be looked up, and 3 if writing the output fails. Only send the update
+file after 0. After 1 or 2, one from an earlier run is still there, unchanged, and after 3 it may be
+that one or the new one.
 
 ## Leavers
 A leaver is a tenant who's in OLD and not in NEW, which is also how a lost row looks. So the run
@@ -29,6 +30,33 @@ stops, and names them, if there are more than two and they're more than a tenth 
 If they really have left, run it again with `--leavers N`. It then goes through if there are exactly
 N leavers, and otherwise stops, however few there are. Being suspended isn't leaving, but a
 suspended tenant who's missing from NEW is a leaver. The rule counts tenants, and never rows.
+
+## Putting a tenant first
+If someone is waiting at the gate, name them with `--first ID`. The ID is trimmed and padded like a
+roster's, so `103` names tenant `00103`. Their record goes first, whether it's an add, a change or a
+remove, ahead even of the removes of leavers and the newly suspended. The others keep their order,
+and the controller ends with the same entries as it would without the option.
+
+    $ cd example/units
+    $ ../../out/gate-update old.csv new.csv layout.txt --out ../../tmp/updates.txt --first 103
+    gate-update: wrote 3 records (1 add, 1 change, 1 remove)
+    gate-update: tenant 00102 is suspended
+    gate-update: tenant 00103 is restored
+    gate-update: tenant 00103 goes first
+    $ cat ../../tmp/updates.txt
+    A 00103 907700 B7
+    D 00102 234200 A2
+    C 00101 481516 A7
+
+- **If somebody else still holds their new code, they can't go first,** since two tenants would have
+  it. The records that free the code go first, and theirs comes straight after. If they're in a
+  circle, all of it goes first, so that whoever is removed is added back as soon as usual. The last
+  line is then like `tenant 00106 has to wait for their new code, and gets it in record 2`.
+- If they're in either roster but get no record, the file is the same as without the option, and the
+  last line is `tenant 00103 has no record`.
+- If they're in neither roster, or the ID can't fit its field, nothing is written, and it exits
+  with 1. That's judged only once the layout, both rosters and the leavers have passed.
+- A blank ID, or a second `--first`, is a wrong command line.
 
 ## Rosters
 A roster is a CSV file whose first row names its columns, in any order. It needs `tenant` (an id
@@ -143,8 +171,13 @@ From the bytes that are read to the bytes that are saved, for any input:
   holds none of them.
 - No record adds a tenant who's there, changes or removes one who isn't, or touches one whose entry
   is already right.
-- A tenant who stays and isn't suspended is removed only when everyone still to be updated needs a
-  code that another such tenant holds, which is to say that only circles are left.
+- Without `--first`, a tenant who stays and isn't suspended is removed only when everyone still to
+  be updated needs a code that another such tenant holds, which is to say that only circles are
+  left.
+- With `--first`, the file has the same records as without, and the first three points still hold.
+  The named tenant's are moved to the front, with those of whoever holds their new code, of whoever
+  holds that one's, and so on. If nobody else holds it, only theirs are. The moved records keep
+  their order, and so do the rest.
 
 **Writing**
 - The file is those records, in that order, with each marker and each whole, padded value in its
@@ -155,6 +188,9 @@ From the bytes that are read to the bytes that are saved, for any input:
 - Nothing is saved if more than two tenants and more than a tenth of OLD leave, unless `--leavers`
   gives their number. Nor is it if `--leavers` gives any other number. Suspended tenants count
   like the rest.
+- The tenant who's put first is the one whose id is `--first`'s, trimmed and padded. Nothing is
+  saved unless they're in one of the rosters, and the ID is refused only if they aren't or it can't
+  fit.
 - Each add and change that's saved has a code that's made of the keypad's keys, and then padded. The
   padding needn't be a key.
 - With a valid command line, it exits with 0 exactly when the save succeeded, and with 1 or 2
@@ -172,24 +208,29 @@ out of memory.
   and an incomplete or malformed one isn't, the bytes that each ending stands for, and that valid
   input does lead to a saved file. That a blank status is unknown rests on this, since it takes a
   malformed line to put one in a list.
+- That a blank or second `--first` is refused, and that its ID is judged after the other input. That
+  the named tenant's record needs every one that's ahead of it, and that moving a circle locks
+  nobody out for longer.
 - That sorting a roster changes no entry.
 - That wherever a roster is cut off, each tenant who's read from it has their whole values.
 - That the checks for a second header and for rows inside a cell catch two rosters in one file, and
   up to three stray quotes in rows of the right length. Also that an older encoding can't make a
   field match the wrong column.
 - The messages and the summary: their words, their line numbers, the leavers that they name and
-  count, who they call suspended or restored, and that they show no code or status cell. So is where
-  reading picks up after a row that isn't valid CSV, and that a missing last line break is still
-  reported then. The whole command is compared with a plain model, on random layouts and rosters
-  with and without units, statuses and mistakes. That also checks that the removes of leavers and
-  the newly suspended come first, in OLD's order.
+  count, who they call suspended or restored, the line for `--first`, and that they show no code or
+  status cell. So is where reading picks up after a row that isn't valid CSV, and that a missing
+  last line break is still reported then. The whole command is compared with a plain model, on
+  random layouts and rosters with and without units, statuses, mistakes and `--first`. That also
+  checks that, without it, the removes of leavers and the newly suspended come first, in OLD's
+  order.
 - That no file could be shorter, that circles lock out only one tenant at a time, that leavers come
-  first and circles last, and who breaks each circle. This is tried on every pair of rosters with up
-  to four tenants and four codes, and on random larger ones.
+  first and circles last unless `--first` moves something, and who breaks each circle. This is tried
+  on every pair of rosters with up to four tenants and four codes, and on random larger ones.
 - That a crash, a power cut or a failing disk leaves the earlier update file or the whole new one,
   and that two runs at once don't mix their records.
 - The built program, on chains, circles, swaps, leavers, suspensions and refused rosters of 200,000
-  tenants, and on one tenant with 200,000 rows.
+  tenants, on chains, circles and swaps of that size with `--first`, and on one tenant with 200,000
+  rows.
 
 ## What's checked at run time
 Indexes, arithmetic and preconditions that the compiler couldn't prove safe. `stet check -v` lists
