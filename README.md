@@ -141,22 +141,32 @@ There are two limits:
   they left. The code that they hold can be given to somebody else.
 - **A value that's damaged but still valid,** such as a code that has lost a digit and still has a
   line break after it.
+- **Rows that stray quotes have joined.** Four or more ditto marks (`"`), or two if a row has the
+  wrong length, can make one row of several. The others are lost, as above, and their text may be
+  sent as a value.
+- **Lines lost from the end of the layout.** If its `status`, `allow` and `deny` lines are all lost,
+  nobody is suspended.
 
 ## What's proved
-From the bytes that are read to the bytes that are saved, for any input:
+These hold for any input, from the bytes that are read to the bytes that are saved. They take each
+file as it is, and a row is what CSV's rules make of the text. So they don't cover the damage that's
+listed just above, which can still lock a tenant out or give one code to two.
 
 **Reading**
 - A roster has just the tenants of the rows below its header, apart from blank rows, each in their
   first row's place. Without `units`, there's exactly one for each row. A tenant is suspended if,
   and only if, one of their rows is denied. Each other tenant's entry has the values of their row
   with the lowest unit, and each value comes from the column of that name.
-- A roster is accepted if, and only if, it's valid CSV with one column for each field and for any
-  status, every row is as long as the header, no row is a second header, no quoted cell looks as if
-  it has rows inside it, every value is printable and fits its field, every status is in a list, no
-  tenant or code is blank, and no code is in the rows of two tenants, suspended or not. A tenant may
-  have a second row only with `units`, and if it agrees with their first. Also, the last tenant's
-  row has to end with a line break if the last column is used, and each code in NEW may have only
-  the keypad's keys.
+- A roster is accepted if, and only if, all of these hold:
+  - It's valid CSV, with one column for each field and for any status, and every row is as long as
+    the header.
+  - Every value is printable and fits its field, no tenant or code is blank, and every status is in
+    a list. In NEW, each code has only the keypad's keys.
+  - No code is in the rows of two tenants, suspended or not.
+  - A tenant has a second row only with `units`, and it agrees with their first.
+  - If the last column is used, the last tenant's row ends with a line break.
+  - It passes the checks for a second header and for rows inside a quoted cell, which NOTES.md
+    describes. How much those checks catch is only tested.
 - If a roster with a good header is refused, there's one mistake for each bad row that was read, and
   none for a good one. Printing them is only tested.
 - The layout has the length, the ending, the markers and the fields that its file's lines give, and
@@ -171,13 +181,12 @@ From the bytes that are read to the bytes that are saved, for any input:
   holds none of them.
 - No record adds a tenant who's there, changes or removes one who isn't, or touches one whose entry
   is already right.
-- Without `--first`, a tenant who stays and isn't suspended is removed only when everyone still to
-  be updated needs a code that another such tenant holds, which is to say that only circles are
-  left.
-- With `--first`, the file has the same records as without, and the first three points still hold.
-  The named tenant's are moved to the front, with those of whoever holds their new code, of whoever
-  holds that one's, and so on. If nobody else holds it, only theirs are. The moved records keep
-  their order, and so do the rest.
+- Without `--first`, a tenant who stays and isn't suspended is removed only once nothing but circles
+  of codes is left to update.
+- `--first` changes only the order of the records. It moves the named tenant's to the front, along
+  with those of whoever holds their new code, whoever holds that one's, and so on. The moved records
+  keep their order, and so do the rest. So the named tenant goes first if nobody else holds their
+  new code. In a circle, they may still be the one who's removed to break it.
 
 **Writing**
 - The file is those records, in that order, with each marker and each whole, padded value in its
@@ -209,8 +218,8 @@ out of memory.
   input does lead to a saved file. That a blank status is unknown rests on this, since it takes a
   malformed line to put one in a list.
 - That a blank or second `--first` is refused, and that its ID is judged after the other input. That
-  the named tenant's record needs every one that's ahead of it, and that moving a circle locks
-  nobody out for longer.
+  no record ahead of the named tenant's could be left out, and that moving a circle locks nobody out
+  for longer. Breaking their circle at another member could still let them in sooner.
 - That sorting a roster changes no entry.
 - That wherever a roster is cut off, each tenant who's read from it has their whole values.
 - That the checks for a second header and for rows inside a cell catch two rosters in one file, and
