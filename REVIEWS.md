@@ -65,3 +65,63 @@ Each of these was tried, and could hurt a user. The first three weren't in READM
   input, a closed or full standard error, and eight runs at once.
 - 99,999 tenants in a circle, leaving, suspended, duplicated or with a stray quote in every row, and
   a roster of 16,000 columns. Each took under a second.
+
+## 2027-01-06, second review, at 5d36b4b
+No new bug was found, and the program wasn't changed. The ditto bug above is still open. The layout
+below is example/layout.txt, or example/units/layout.txt where there are statuses. Call this roster
+BASE, and call it NEXT with 103 replaced by tenant 104, who gets code 333333:
+
+    tenant,code,unit,name,note
+    101,111111,A1,Ada,x
+    102,222222,A2,Ben,y
+    103,333333,A3,Cy,z
+
+### One more input for whoever fixes the ditto bug
+Two quotes can hide rows without any ditto marks. In BASE, make 101's note `"late, call first`, with
+no closing quote, and 103's `hasp is 3"`. As NEW after BASE, that removes 102 and 103. As OLD before
+NEXT, 103 is never removed, so **103 and 104 have one code**. Both exit with 0, though the run stops
+if the first note has no comma. It isn't counted as a new bug, since it's the third gap above with a
+long row for a short one, and NOTES.md allows such a cell.
+
+### For the owner to decide
+Each of these was tried, exits with 0, and could hurt a user.
+1. **A run replaces an update file that was never sent.** Monday's file removes 103, and isn't sent.
+   Tuesday's run, from Monday's roster to NEXT, replaces it with just `A 00104 333333 ...`. Monday's
+   remove is lost, so two tenants have one code. NOTES.md chooses to replace the file. Should the
+   summary say that it did, or README.md say to send each file before the next run?
+2. **An OLD that's read as having no tenants never stops the run.** If BASE's line breaks become
+   spaces, as in `echo $(cat old.csv)`, it's all one valid header. Before NEXT, that adds 101 and
+   102 again, and gives 104 the code that 103 still holds. Should an empty OLD need an option?
+3. **Zero bytes can hide lost rows.** If a crash or a broken copy leaves BASE as zero bytes from just
+   after 102's note, they're read as part of that note, and 103 is lost. As NEW, that locks 103 out,
+   and as OLD before NEXT, it shares their code. Unlike other lost rows, these could be noticed.
+4. **A spreadsheet's leftovers can become working codes.** The footer `Total,3,,,` adds tenant
+   `Total` with code 000003. A code of `0`, which a lookup gives for an empty cell, is sent as
+   000000. Both are easy to guess. Should a layout be able to give a shortest code?
+5. **An id isn't checked as a code is.** If 102's id becomes `#N/A`, 102 is removed and `0#N/A` is
+   added with their code. Commenting the row out as `#102`, as one would in a layout, adds `0#102`
+   in the same way, so their code still opens the gate.
+6. **A debtor's old code can work again.** If 101 is overdue in both rosters and gets another code,
+   their old one can go to a newcomer in the same run, and 101 still knows it. NOTES.md chooses this.
+7. **`has no record` doesn't say whether the tenant at the gate can get in.** One who has paid for
+   only one of two units stays suspended, but `--first` gives the line that it would if they were
+   already let in. The ticket asks for those words.
+8. **A field that's added to the layout isn't sent** for tenants who are the same in both rosters.
+   README.md warns of changing a layout only for its units and status lines.
+
+### Also tried, with no bug
+- 20,000 runs on rosters and layouts with random damage, such as stray quotes, CRs, zero bytes, BOMs,
+  bad UTF-8 and repeated lines. None panicked, or showed a code or a terminal's escape in a message.
+  Each file that was written with an undamaged layout was right on a separate model, which read the
+  rosters with Python's CSV reader.
+- The tickets' promises that nothing else changes. On those inputs, the exit code, messages and file
+  were the same from the release build, the plain build and the program from before `--first`. With
+  example/layout.txt, they were also the same as from before units and statuses.
+- CR and mixed line endings, UTF-16, UTF-32, a `sep=` line, a last Ctrl-Z, and line numbers after
+  blank lines, cells of several lines and broken rows.
+- File names and options that aren't UTF-8, and `--out` as a hard link, a dangling link, a loop, a
+  path through a linked folder, a name of 255 bytes and a file that hits a size limit.
+- 300 runs that were sent SIGINT, SIGTERM or SIGKILL. Each left the earlier file or the whole new
+  one. A killed run can leave a hidden temporary file beside it.
+- Records of 10,000 columns: 20,000 tenants took a second and 900 MB. With 9,990 fields, reporting a
+  bad row among 1,000 took 50 seconds, but no controller has so many. With 1,000, it took one.
