@@ -1,11 +1,7 @@
 # Notes
 
 ## Open questions
-- **What should `--first` do if somebody else holds the tenant's new code?** The ticket puts their
-  record first, but that would give one code to two tenants, against rule 1. For now, the records
-  that free the code go first, and theirs comes straight after. If they're in a circle, all of it
-  goes first, so that nobody stays locked out for the rest of the file (rule 4). The summary then
-  gives their record's number, and doesn't say that they go first. The run could stop instead.
+None.
 
 ## Rules that must always hold
 1. After every single record, no code belongs to two tenants.
