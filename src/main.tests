@@ -560,6 +560,40 @@ test "the other options may be repeated, and their last value counts" with scena
   })
 }
 
+const example_layout: [u8] = embed "../example/layout.txt"
+
+const yard_header = "tenant,code,unit,name,note\n"
+const yard = "{yard_header}101,111111,A1,Ada,x\n102,222222,A2,Ben,y\n103,333333,A3,Cy,z\n"
+
+fn run_on_yard(old_file: Str, new_file: Str) -> CommandResult {
+  write_file("old.csv", old_file)
+  write_file("new.csv", new_file)
+  write_file("layout", example_layout)
+  run_command(command)
+}
+
+const several_lines = "the row runs over several lines, so remove its stray quotes or line breaks"
+
+test "an address that's dittoed over three columns doesn't hide a tenant" with scenarios {
+  (address, dittos) = ("1 Elm St,Troy,12180", `",","`)
+  start = "tenant,code,unit,name,street,city,zip\n101,111111,A1,Ada,{address}\n"
+  with_tool(() => {
+    expect run_on_yard(
+      "{start}102,222222,A2,Ben,{dittos}\n103,333333,A3,Cy,{dittos}\n",
+      "{start}102,222222,A2,Ben,{address}\n104,333333,A3,Cy,{address}\n",
+    ) == refusal("old.csv:3: {several_lines}")
+    expect read_file("out") is none
+  })
+}
+
+test "two notes with one quote each don't lock out the tenants between them" with scenarios {
+  joined = yard.replace(",x", `,"late, call first`).replace(",z", `,hasp is 3"`)
+  with_tool(() => {
+    expect run_on_yard(yard, joined) == refusal("new.csv:2: {several_lines}")
+    expect read_file("out") is none
+  })
+}
+
 test "a bad layout stops the run" with scenarios {
   with_tool(() => {
     write_file("layout", layout_text.replace("2-4", "2-6"))
