@@ -147,6 +147,22 @@ test "stray quotes never lose a row unnoticed" (seed: u64) {
   expect rows.size == 4
 }
 
+// The quotes and extra commas are all in unused columns, where no other check can notice them.
+test "whatever is typed in its notes, each line of a roster is a row" (seed: u64) {
+  var rng = random.new(seed)
+  notes = ["x", "x", "", "\"", "\"", `"a, b`, `a, b"`, `3"`, `"a, b"`, `"3"""`]
+  for _ in 0..50 {
+    var text = ""
+    for start in ["tenant,code,name", "1,1,a", "2,2,b"] {
+      cells = List.filled_by(2, _ => copy notes[rng.below(notes.size)])
+      text.add("{start},{cells.join(",")}{["\n", "\r\n"][rng.below(2)]}")
+    }
+
+    rows = rows_of(text) catch _ { continue }
+    expect rows == [" 001 0001 a.....", " 002 0002 b....."]
+  }
+}
+
 // Every field has room for any heading, so that none is refused just for its width.
 test "two rosters in one file are refused where the second starts" (seed: u64) {
   var rng = random.new(seed), text = ""

@@ -290,6 +290,14 @@ pub spec fn is_listing_in(listing: Listing, text: [u8], layout: Layout) -> Bool 
 
 // The lemmas below check the rules above against what must never happen.
 
+// The header and each tenant's row are one line, so no quote can hide a row inside another.
+pub proof fn each_row_is_one_line(text: [u8], layout: Layout, role: Role) {
+  require is_valid_roster(text, layout, role)
+  claim every row in filled_rows(text) {
+    every cell in row { not cell.has('\n') }
+  }
+}
+
 // No code is in the rows of two tenants, whatever their statuses.
 pub proof fn codes_stay_reserved(
   rows: [List<List<u8>>],
