@@ -22,6 +22,7 @@ None.
    controller holds none of them.
 10. Whoever `--first` names, a file that's written leaves the controller with the same entries as it
     would without. Without `--first`, no record is moved and the summary has no line about it.
+11. When a file is written, each header and tenant's row was exactly one line.
 
 ## Other rules
 - An add or a change carries all of the tenant's new values, and a remove all of their old ones.
@@ -51,16 +52,14 @@ None.
 - Leavers are found by padded id, and only once the layout and both rosters are valid. A stop names
   them by that id, in the old roster's order.
 - The number after `--leavers` is digits alone, with no sign, and may be of any size.
-- Spaces, tabs and line breaks around a value are dropped, but nothing may come between a cell's
-  quotes and its commas. Rows of blank cells are skipped, whatever their length and even above the
-  header.
+- Spaces and tabs around a value are dropped, but nothing may come between a cell's quotes and its
+  commas. Rows of blank cells are skipped, whatever their length and even above the header.
 - The names of columns and fields ignore the case of A to Z, and so do statuses, but other values
   don't. Only unused columns may share a name.
 - Spaces inside a status or its column's name count, so `in lien` with two spaces is another status.
   An `allow` or a `deny` may be repeated. `action` is a field, so it can't be the status column.
-- A quoted cell may run over several lines, unless its first and last lines have just the commas to
-  be whole rows, as happens between two ditto marks. A heading can't have both a line break and a
-  comma.
+- A row of several lines is reported as that, whatever else is wrong with it, unless it isn't valid
+  CSV.
 - A row whose tenant and code are both among the headings is a second header, and stops the run.
 - A row is reported for an unknown status, for a code that isn't on the keypad or as cut short only
   if it has no other mistake, isn't a duplicate and doesn't differ from its tenant's first row. If

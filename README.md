@@ -66,6 +66,10 @@ It also needs the status column, if the layout has one. Other columns are ignore
     tenant,code,unit,name
     101,481516,A1,Ada Okafor
 
+A row is one line. A row or a header with a line break (LF or CR LF) inside any cell stops the run,
+even in an unused column, since that's how stray quotes, such as ditto marks, hide the rows between
+them. So a real address of two lines has to be put on one. Rows of blank cells are still skipped.
+
 If the layout uses the last column, a tenant's row has to end with a line break, even if that cell
 is quoted or blank, since the file may have been cut short there. A header or a blank row needn't.
 
@@ -141,9 +145,8 @@ There are two limits:
   they left. The code that they hold can be given to somebody else.
 - **A value that's damaged but still valid,** such as a code that has lost a digit and still has a
   line break after it.
-- **Rows that stray quotes have joined.** Four or more ditto marks (`"`), or two if a row has the
-  wrong length, can make one row of several. The others are lost, as above, and their text may be
-  sent as a value.
+- **Rows with only a CR between them, inside stray quotes.** A CR alone isn't a line break. It stops
+  the run outside quotes, but inside them it's part of the cell.
 - **Lines lost from the end of the layout.** If its `status`, `allow` and `deny` lines are all lost,
   nobody is suspended.
 
@@ -159,14 +162,14 @@ listed just above, which can still lock a tenant out or give one code to two.
   with the lowest unit, and each value comes from the column of that name.
 - A roster is accepted if, and only if, all of these hold:
   - It's valid CSV, with one column for each field and for any status, and every row is as long as
-    the header.
+    the header. No cell of the header or of a tenant's row has a line break.
   - Every value is printable and fits its field, no tenant or code is blank, and every status is in
     a list. In NEW, each code has only the keypad's keys.
   - No code is in the rows of two tenants, suspended or not.
   - A tenant has a second row only with `units`, and it agrees with their first.
   - If the last column is used, the last tenant's row ends with a line break.
-  - It passes the checks for a second header and for rows inside a quoted cell, which NOTES.md
-    describes. How much those checks catch is only tested.
+  - It passes the check for a second header, which NOTES.md describes. How much that catches is only
+    tested.
 - If a roster with a good header is refused, there's one mistake for each bad row that was read, and
   none for a good one. Printing them is only tested.
 - The layout has the length, the ending, the markers and the fields that its file's lines give, and
@@ -222,9 +225,8 @@ out of memory.
   for longer. Breaking their circle at another member could still let them in sooner.
 - That sorting a roster changes no entry.
 - That wherever a roster is cut off, each tenant who's read from it has their whole values.
-- That the checks for a second header and for rows inside a cell catch two rosters in one file, and
-  up to three stray quotes in rows of the right length. Also that an older encoding can't make a
-  field match the wrong column.
+- That the check for a second header catches two rosters in one file, and that an older encoding
+  can't make a field match the wrong column.
 - The messages and the summary: their words, their line numbers, the leavers that they name and
   count, who they call suspended or restored, the line for `--first`, and that they show no code or
   status cell. So is where reading picks up after a row that isn't valid CSV, and that a missing

@@ -9,6 +9,7 @@ import ./samples { layout_text, status_lines }
 const old_text = "tenant,code,name\n1,11,Ann\n2,22,Bo\n3,33,Cy\n4,44,Di\n"
 const new_text = "tenant,code,name\n1,22,Ann\n2,11,Bo\n4,44,Di\n5,33,Ed\n"
 const command = "old.csv new.csv layout --out out"
+const several_lines = "the row runs over several lines, so remove its stray quotes or line breaks"
 
 fn with_tool(scene: fn()) {
   files: [(Str, [u8])] = [("old.csv", old_text), ("new.csv", new_text), ("layout", layout_text)]
@@ -72,9 +73,7 @@ test "two ditto marks in either roster stop the run, and don't hide a tenant" wi
   header = each("tenant,code,note,name", "tenant,code,name,note")
   with_tool(() => {
     write_file(name, "{header}\n1,1,x,Ann\n2,2,x,\"\n3,3,x,\"\n")
-    expect run_command(command) == refusal(
-      "{name}:3: a quoted cell takes in the rows below it, so remove its quotes or its line breaks"
-    )
+    expect run_command(command) == refusal("{name}:3: {several_lines}")
     expect read_file("out") is none
   })
 }
@@ -571,8 +570,6 @@ fn run_on_yard(old_file: Str, new_file: Str) -> CommandResult {
   write_file("layout", example_layout)
   run_command(command)
 }
-
-const several_lines = "the row runs over several lines, so remove its stray quotes or line breaks"
 
 test "an address that's dittoed over three columns doesn't hide a tenant" with scenarios {
   (address, dittos) = ("1 Elm St,Troy,12180", `",","`)

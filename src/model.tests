@@ -167,7 +167,7 @@ fn RosterFile.add_row(
     damage.push("the file may be cut short, so end it with a line break if it's whole")
   }
 
-  complaint: Text? = match if is_careless { rng.below(12) } else { -1 } {
+  var complaint: Text? = match if is_careless { rng.below(12) } else { -1 } {
     0 => {
       cells.push("more")
       "a row has a different number of cells than the header"
@@ -178,6 +178,10 @@ fn RosterFile.add_row(
     }
     else => @judge(values, line, format)
       else if damage.is_empty() { none } else { some(damage.join(", and ")) }
+  }
+
+  if cells.any(cell => cell.has('\n')) {
+    complaint = "the row runs over several lines, so remove its stray quotes or line breaks"
   }
 
   if complaint is some(message) { @complaints.push("{line}: {message}") }
@@ -208,7 +212,7 @@ pub fn random_roster(edit rng: Rng, format: Format, is_new: Bool) -> RosterFile 
     values["tenant"] = "{id}"
     values["code"] = "9{codes[at]}"
     values["name"] = pick(edit rng, ["", "Al", "B,o"])
-    values["note"] = pick(edit rng, ["ok", "café", "two\nlines"])
+    values["note"] = pick(edit rng, ["ok", "café", "late, call"])
     if rng.below(24) == 0 {
       values["code"] = pick(edit rng, ["A", "a", "#", "0"]) + "{codes[at]}"
     }
@@ -234,6 +238,10 @@ pub fn random_roster(edit rng: Rng, format: Format, is_new: Bool) -> RosterFile 
     if is_careless and rng.below(2) == 0 {
       name = pick(edit rng, header.filter(name => name != "note").map(name => name[..]))
       values[name] = pick(edit rng, ["", "1", "01", "10", "91", "091", "910", "9876", "987654"])
+    }
+
+    if is_careless and rng.below(8) == 0 {
+      values["note"] = pick(edit rng, ["two\nlines", "ok\r\n"])
     }
 
     file.add_row(edit rng, values, header, format, is_careless, is_last: at == rows.size - 1)

@@ -8,8 +8,8 @@ import ./mistake { Mistake, Mistakes }
 import ./roster { Code, Id, Role, Roster, Tenant }
 import ./roster_rules {
   agrees_with, bad_lines, first_with, has_denied_row, has_good_values, has_one_column, has_own_code,
-  has_rows_inside, ids_in, is_denied_in, is_entry_in, is_good_header, is_good_row, is_listing_in,
-  is_listing_of, is_tenant_in, is_unit_field, is_valid_roster, key_in, names_in, suits_keypad,
+  ids_in, is_denied_in, is_entry_in, is_good_header, is_good_row, is_listing_in, is_listing_of,
+  is_one_line, is_tenant_in, is_unit_field, is_valid_roster, key_in, names_in, suits_keypad,
   suits_tenant, uses_last_column, value_in, verdict_in,
 }
 import ./sheet { Row }
@@ -25,32 +25,22 @@ spec fn Header.is_for(self, layout: Layout) -> Bool {
     and if layout.statuses is some(statuses) { @bytes().has(statuses.column.bytes) }
 }
 
-const joined_rows =
-  "a quoted cell takes in the rows below it, so remove its quotes or its line breaks"
-
+const several_lines = "the row runs over several lines, so remove its stray quotes or line breaks"
 const cut_short = "the file may be cut short, so end it with a line break if it's whole"
 const off_keypad = "the code has a character that isn't on the keypad"
 const unknown_status = "the row has an unknown status"
 
 fn refuse(row: Row, message: Str) -> never { fail Mistake { line: row.line, message } }
 
-fn check_is_csv(row: Row) {
+// Two stray quotes, such as ditto marks, are valid CSV for a cell that has the rows between them
+// inside it. Nothing tells that from a real cell of several lines, so neither is allowed.
+fn check_is_line_of_csv(row: Row) {
+  claim succeeds == (row.flaw is none and is_one_line(row.bytes()))
+  claim if fails Mistake(mistake) { mistake.line == row.line }
+
   if row.flaw is some(flaw) { refuse(row, "{flaw.message()}") }
+  if row.cells.any(cell => cell.has('\n')) { refuse(row, several_lines) }
 }
-
-fn check_is_one_row(row: Row) {
-  claim fails == has_rows_inside(row.bytes())
-
-  for at, cell in row.cells {
-    (some(first_break), some(last_break)) = (cell.find('\n'), cell.find_last('\n')) else continue
-    (first_line, last_line) = (cell.bytes[..first_break], cell.bytes[last_break..])
-    if commas_in(first_line) == row.cells.size - 1 - at and commas_in(last_line) == at {
-      refuse(row, joined_rows)
-    }
-  }
-}
-
-fn commas_in(line: [u8]) -> Int { line.count(byte => byte == ',') }
 
 fn only_column(row: Row, names: [Text], name: Str) -> Size {
   claim succeeds == has_one_column(names.map(each => each.bytes), name)
@@ -67,11 +57,7 @@ fn Header.new(row: Row, layout: Layout) -> Header {
     result.bytes() == names_in(row.bytes()) and result.is_for(layout)
   }
 
-  check_is_csv(row)
-
-  // The header sets the number of columns, so that number can't show whether it took in any rows.
-  if row.cells.any(cell => cell.has('\n') and cell.has(',')) { refuse(row, joined_rows) }
-
+  check_is_line_of_csv(row)
   names = row.cells.map(cell => cell.trim().lower_ascii())
   var columns = List<Size>()
   for field in layout.fields { columns.push(only_column(row, names, field.name)) }
@@ -111,12 +97,11 @@ fn Header.tenant(self, row: Row, layout: Layout) -> Tenant {
       and key_in(row.bytes(), @bytes(), layout.code_field) == result.code
   }
 
-  check_is_csv(row)
+  check_is_line_of_csv(row)
   if row.cells.size != @names.size {
     refuse(row, "a row has a different number of cells than the header")
   }
 
-  check_is_one_row(row)
   values = @columns.map(at => copy row.cells[at].trim())
   for at, field in layout.fields {
     is_required = field.name == id_name or field.name == code_name

@@ -60,7 +60,7 @@ test "every bad row is reported" {
       "3: the code is blank",
       "4: the tenant is blank",
       "5: the name has a character that isn't printable ASCII",
-      "7: the name has a character that isn't printable ASCII",
+      "7: {several_lines}",
       "9: the name has 7 characters, but its field has room for 6",
     ]
 }
@@ -109,13 +109,24 @@ test "broken CSV is refused" {
   expect complaints("tenant,code,name,Code\n") == ["1: two columns have the same name"]
 }
 
-test "a cell may run over several lines, unless they look like rows" {
+test "no cell may have a line break, even in an unused column or where it would be trimmed" {
   note =
     each("a\nb", "\nb\n", "1 High St, Flat 2\r\nLeeds, UK", "Call first\nMon, Tue, Wed, Thu, Fri")
-  expect rows_of("\"Home\naddress\",tenant,code,name\n\"{note}\",7,12,Ann\n")
+  expect complaints("\"{note}\",tenant,code,name\n,7,12,Ann\n") == ["1: {several_lines}"]
+  expect complaints("tenant,\"Home, work\",code,name\n7,\"{note}\",12,Ann\n")
+    == ["2: {several_lines}"]
+  expect complaints("tenant,code,name,note\n7,12,Ann,\"{note}\"\n") == ["2: {several_lines}"]
+  expect complaints("tenant,code,name\n7,12,\"{note}\"\n") == ["2: {several_lines}"]
+}
+
+test "a row of several lines is reported as that, whatever else is wrong with it" {
+  row = each("2,\"2\n\"\n", "2,2,b,\"\n\"\n", "2,\"\n\",b\n", "1,1,\"\n\"\n", "2,2,\"Bo\n\"")
+  expect complaints("tenant,code,name\n1,1,Ann\n{row}") == ["3: {several_lines}"]
+}
+
+test "a row of blank cells may have line breaks, and a CR alone isn't one" {
+  expect rows_of("\"\n\",\ntenant,code,name,note\n,\" \r\n\"\n7,12,Ann,\"a\rb\"\n")
     == [" 007 0012 Ann..."]
-  expect rows_of("tenant,\"Home, work\",code,name\n7,\"{note}\",12,Ann\n") == [" 007 0012 Ann..."]
-  expect rows_of("tenant,code,name,note\n7,12,Ann,\"{note}\"\n") == [" 007 0012 Ann..."]
 }
 
 test "a value may be the same as a heading" {
@@ -126,7 +137,7 @@ test "a value may be the same as a heading" {
 }
 
 test "a stray quote in the header can't take in every row" {
-  expect complaints("tenant,code,name,note,\"phone\n1,1,a,,\n2,2,b,\",\n") == ["1: {joined_rows}"]
+  expect complaints("tenant,code,name,note,\"phone\n1,1,a,,\n2,2,b,\",\n") == ["1: {several_lines}"]
 }
 
 // Each line is typed as a whole row, with the columns in any order and quotes in up to three cells.
@@ -182,7 +193,7 @@ test "two rosters in one file are refused where the second starts" (seed: u64) {
 }
 
 test "a last row needs its line break if the last column is used, even if that's quoted or blank" {
-  cell = each("Bo", "Bo ", `"Bo"`, "\"Bo\n\"", "", `""`)
+  cell = each("Bo", "Bo ", `"Bo"`, "", `""`)
   expect complaints("tenant,code, Name\n1,1,Ann\n2,2,{cell}") == ["3: {cut_short}"]
 }
 
@@ -318,10 +329,11 @@ test "a layout with statuses needs one column of them" {
 test "a status has to be in one of the lists, once it's trimmed and whatever its case" {
   head = "tenant,code,name,account status\n1,11,A,overdue\n"
   row = each("1,11,B", "2,22,B")
-  for known in ["current", " CURRENT\t", "\"In Lien\n\"", "Overdue"] {
+  for known in ["current", " CURRENT\t", "\"In Lien \"", "Overdue"] {
     expect complaints("{head}{row},{known}\n", by_status) == []
   }
 
+  expect complaints("{head}{row},\"In Lien\n\"\n", by_status) == ["3: {several_lines}"]
   for unknown in ["", " ", "auction", "in  lien", "lien", "curren", "current.", "İn lien"] {
     expect complaints("{head}{row},{unknown}\n", by_status) == ["3: the row has an unknown status"]
   }

@@ -20,9 +20,14 @@ spec fn has_columns(names: [List<u8>], layout: Layout) -> Bool {
     and if layout.statuses is some(statuses) { has_one_column(names, statuses.column.bytes) }
 }
 
+pub spec fn is_one_line(row: [List<u8>]) -> Bool {
+  opaque
+
+  every cell in row { not cell.has('\n') }
+}
+
 pub spec fn is_good_header(header: [List<u8>], layout: Layout) -> Bool {
-  has_columns(names_in(header), layout)
-    and not any heading in header { heading.has('\n') and heading.has(',') }
+  is_one_line(header) and has_columns(names_in(header), layout)
 }
 
 spec fn value_under(name: [u8], row: [List<u8>], names: [List<u8>]) -> [u8] {
@@ -42,19 +47,6 @@ pub spec fn verdict_in(row: [List<u8>], names: [List<u8>], layout: Layout) -> Ve
   statuses.verdicts.get(value_under(statuses.column.bytes, row, names).lower_ascii())
 }
 
-// Two stray quotes in one column, such as ditto marks, are valid CSV for a single cell that has the
-// rows between them inside it. Its first line then ends a row, and its last line starts one.
-pub spec fn has_rows_inside(row: [List<u8>]) -> Bool {
-  opaque
-
-  any at, cell in row {
-    cell.find('\n') is some(first_break)
-      and cell.find_last('\n') is some(last_break)
-      and cell[..first_break].count(byte => byte == ',') == row.size - 1 - at
-      and cell[last_break..].count(byte => byte == ',') == at
-  }
-}
-
 spec fn is_second_header(row: [List<u8>], names: [List<u8>], layout: Layout) -> Bool {
   opaque
 
@@ -64,7 +56,7 @@ spec fn is_second_header(row: [List<u8>], names: [List<u8>], layout: Layout) -> 
 
 pub spec fn has_good_values(row: [List<u8>], names: [List<u8>], layout: Layout) -> Bool {
   row.size == names.size
-    and not has_rows_inside(row)
+    and is_one_line(row)
     and value_in(row, names, layout.id_field).size > 0
     and value_in(row, names, layout.code_field).size > 0
     and not is_second_header(row, names, layout)
