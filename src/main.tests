@@ -563,6 +563,7 @@ const example_layout: [u8] = embed "../example/layout.txt"
 
 const yard_header = "tenant,code,unit,name,note\n"
 const yard = "{yard_header}101,111111,A1,Ada,x\n102,222222,A2,Ben,y\n103,333333,A3,Cy,z\n"
+const next_yard = yard.replace("103", "104")  // A newcomer gets the code of a leaver.
 
 fn run_on_yard(old_file: Str, new_file: Str) -> CommandResult {
   write_file("old.csv", old_file)
@@ -587,6 +588,16 @@ test "two notes with one quote each don't lock out the tenants between them" wit
   joined = yard.replace(",x", `,"late, call first`).replace(",z", `,hasp is 3"`)
   with_tool(() => {
     expect run_on_yard(yard, joined) == refusal("new.csv:2: {several_lines}")
+    expect read_file("out") is none
+  })
+}
+
+const no_tenants = "it has no tenants, so if the controller holds none, run again with --empty-old"
+
+test "an old roster whose line breaks became spaces isn't taken for an empty one" with scenarios {
+  with_tool(() => {
+    expect run_on_yard(yard.trim().replace("\n", " ") + "\n", next_yard)
+      == refusal("old.csv: {no_tenants}")
     expect read_file("out") is none
   })
 }
