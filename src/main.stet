@@ -1,4 +1,4 @@
-// gate-update OLD NEW LAYOUT --out FILE [--leavers N] [--first ID]
+// gate-update OLD NEW LAYOUT --out FILE [--leavers N] [--first ID] [--empty-old]
 import cli
 import io
 import system
@@ -27,6 +27,7 @@ data Options {
   out: cli.File,            // where to write the update file
   leavers: leavers.Count?,  // exactly how many tenants are in OLD and not in NEW
   first: priority.Name?,    // the one tenant whose record should go first
+  empty_old: Bool,          // OLD has no tenants, as for a first load
 }
 
 Options is cli.Cli {
@@ -76,6 +77,15 @@ claim before save(out, bytes) {
           and is_roster_from(after, options.new_roster, layout, :new_roster)
           and leavers.are_allowed(before, after, options.leavers)
       }
+  }
+}
+
+// The controller is taken to have no tenants just when --empty-old says so.
+claim before save(_, bytes) {
+  any cli.read<Options>(_, _, _, _, _) returned options {
+    any update_file.between(before, _, _, _) returned file {
+      bytes == file.bytes and (before.ids.size == 0) == options.empty_old
+    }
   }
 }
 
