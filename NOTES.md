@@ -23,6 +23,8 @@ None.
 10. Whoever `--first` names, a file that's written leaves the controller with the same entries as it
     would without. Without `--first`, no record is moved and the summary has no line about it.
 11. When a file is written, each header and tenant's row was exactly one line.
+12. No file is written from an old roster with no tenants, unless `--empty-old` is given. With it,
+    none is written from one that has any, suspended or not.
 
 ## Other rules
 - An add or a change carries all of the tenant's new values, and a remove all of their old ones.

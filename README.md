@@ -18,11 +18,17 @@ Build it with `stet release -o out/gate-update`, and try it on the example:
     C 00102 481516 A2   Ben Ruiz
     A 00101 234200 A1   Ada Okafor
 
-It exits with 0 if the file was written, 1 for a mistake in a roster or the layout, for unexpected
-leavers or for a `--first` that names no tenant, 2 for a wrong command line, a file that can't be
-read or an `--out` that can't be looked up, and 3 if writing the output fails. Only send the update
-file after 0. After 1 or 2, one from an earlier run is still there, unchanged, and after 3 it may be
-that one or the new one.
+It exits with 0 if the file was written, 1 for a mistake in a roster or the layout, for a missing or
+wrong `--empty-old`, for unexpected leavers or for a `--first` that names no tenant, 2 for a wrong
+command line, a file that can't be read or an `--out` that can't be looked up, and 3 if writing the
+output fails. Only send the update file after 0. After 1 or 2, one from an earlier run is still
+there, unchanged, and after 3 it may be that one or the new one.
+
+## A first load
+An OLD with no tenants stops the run, whatever NEW has, since that's also how one looks that has
+lost its rows or its line breaks. If the controller really holds nobody, give `--empty-old`. OLD
+still needs its header, and then stops the run if it has any tenant, even a suspended one. This is
+judged once the layout and both rosters are valid, before the leavers and `--first`.
 
 ## Leavers
 A leaver is a tenant who's in OLD and not in NEW, which is also how a lost row looks. So the run
@@ -141,7 +147,7 @@ There are two limits:
   tenants are removed. If you know how many have left, give `--leavers` on every run.
 - **Some of a tenant's rows lost from NEW.** They may be let back in, as above, or get another unit.
 - **A new tenant's row lost from NEW.** They aren't added, and aren't a leaver either.
-- **Any rows lost from OLD.** Such a tenant is added again if they stay, and is never removed if
+- **Some rows lost from OLD.** Such a tenant is added again if they stay, and is never removed if
   they left. The code that they hold can be given to somebody else.
 - **A value that's damaged but still valid,** such as a code that has lost a digit and still has a
   line break after it.
@@ -200,6 +206,8 @@ listed just above, which can still lock a tenant out or give one code to two.
 - Nothing is saved if more than two tenants and more than a tenth of OLD leave, unless `--leavers`
   gives their number. Nor is it if `--leavers` gives any other number. Suspended tenants count
   like the rest.
+- Nothing is saved if OLD has no tenants, unless `--empty-old` is given. Nor is it if that's given
+  and OLD has any, suspended or not.
 - The tenant who's put first is the one whose id is `--first`'s, trimmed and padded. Nothing is
   saved unless they're in one of the rosters, and the ID is refused only if they aren't or it can't
   fit.
@@ -223,6 +231,7 @@ out of memory.
 - That a blank or second `--first` is refused, and that its ID is judged after the other input. That
   no record ahead of the named tenant's could be left out, and that moving a circle locks nobody out
   for longer. Breaking their circle at another member could still let them in sooner.
+- That `--empty-old` is judged after the rosters, and before the leavers.
 - That sorting a roster changes no entry.
 - That wherever a roster is cut off, each tenant who's read from it has their whole values.
 - That the check for a second header catches two rosters in one file, and that an older encoding

@@ -171,6 +171,18 @@ fn check_out_is_not_an_input(options: Options) {
   }
 }
 
+// A roster that has lost all its rows, or its line breaks, looks just like one for a first load.
+fn check_empty_old(before: Listing, options: Options) {
+  if before.ids.is_empty() == options.empty_old { return }
+  message = if options.empty_old {
+    "--empty-old was given, but it has {before.ids.size.with_noun("tenant", "tenants")}"
+  } else {
+    "it has no tenants, so if the controller holds none, run again with --empty-old"
+  }
+
+  fail Failure.refused("{options.old_roster.path()}", [Mistake { line: none, message }])
+}
+
 // This replaces the file in one step, since half of one could leave a tenant locked out.
 fn save(out: Path, bytes: [u8]) {
   claim before io.save(path, written, is_durable) {
@@ -189,6 +201,7 @@ fn run(options: Options) {
   layout = read_layout(options.layout)
   before = read_roster(options.old_roster, layout, :old_roster)
   after = read_roster(options.new_roster, layout, :new_roster)
+  check_empty_old(before, options)
   leavers.check(before, after, options.leavers) catch mistakes {
     fail Failure.refused("{options.new_roster.path()}", mistakes.all)
   }

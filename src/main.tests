@@ -11,6 +11,10 @@ const new_text = "tenant,code,name\n1,22,Ann\n2,11,Bo\n4,44,Di\n5,33,Ed\n"
 const command = "old.csv new.csv layout --out out"
 const several_lines = "the row runs over several lines, so remove its stray quotes or line breaks"
 
+fn command_for(is_old_empty: Bool) -> Text {
+  if is_old_empty { "{command} --empty-old" } else { command }
+}
+
 fn with_tool(scene: fn()) {
   files: [(Str, [u8])] = [("old.csv", old_text), ("new.csv", new_text), ("layout", layout_text)]
   scenarios.run(main, autostart: false, files: files, scene)
@@ -113,7 +117,7 @@ fn run_with_names(field_name: [u8], heading: [u8]) -> CommandResult {
   write_file("layout", layout_text.bytes.replace("field name", concat(["field ", field_name])))
   write_file("old.csv", concat(["tenant,code,", heading, "\n"]))
   write_file("new.csv", concat(["tenant,code,", heading, "\n1,11,Ann\n"]))
-  run_command(command)
+  run_command("{command} --empty-old")
 }
 
 test "a field's name in an older encoding stops the run" with scenarios {
@@ -178,7 +182,8 @@ test "lost rows get through only if they're few, or were counted" (seed: u64) wi
   with_tool(() => {
     write_file("old.csv", "tenant,code,name\n" + old_rows.join(""))
     write_file("new.csv", "tenant,code,name\n" + new_rows.join(""))
-    result = run_command(if given is some(count) { "{command} --leavers {count}" } else { command })
+    usual = command_for(is_old_empty: total == 0)
+    result = run_command(if given is some(count) { "{usual} --leavers {count}" } else { usual })
     is_allowed = if given is none { lost <= max(2, total / 10) } else { given == lost }
     expect result.exit_code == if is_allowed { 0 } else { 1 }
     expect (read_file("out") is not none) == is_allowed
@@ -247,7 +252,8 @@ test "a new code gets through just if the keypad can type it" (seed: u64) with s
     write_file("old.csv", "tenant,code,name\n{old_row}")
     write_file("new.csv", "tenant,code,name\n{row}")
     can_type = not code.is_blank() and code.trim().bytes.all(byte => keys.bytes.has(byte))
-    expect run_command(command).exit_code == if can_type { 0 } else { 1 }
+    result = run_command(command_for(is_old_empty: old_row == ""))
+    expect result.exit_code == if can_type { 0 } else { 1 }
     expect (read_file("out") is not none) == can_type
   })
 }
@@ -565,12 +571,14 @@ const yard_header = "tenant,code,unit,name,note\n"
 const yard = "{yard_header}101,111111,A1,Ada,x\n102,222222,A2,Ben,y\n103,333333,A3,Cy,z\n"
 const next_yard = yard.replace("103", "104")  // A newcomer gets the code of a leaver.
 
-fn run_on_yard(old_file: Str, new_file: Str) -> CommandResult {
+fn run_on_yard(old_file: Str, new_file: Str, options: Str = "") -> CommandResult {
   write_file("old.csv", old_file)
   write_file("new.csv", new_file)
   write_file("layout", example_layout)
-  run_command(command)
+  run_command("{command} {options}")
 }
+
+fn yard_file(records: [Str]) -> Text { records.map(record => "{record.pad_end(40)}\r\n").join("") }
 
 test "an address that's dittoed over three columns doesn't hide a tenant" with scenarios {
   (address, dittos) = ("1 Elm St,Troy,12180", `",","`)
@@ -599,6 +607,45 @@ test "an old roster whose line breaks became spaces isn't taken for an empty one
     expect run_on_yard(yard.trim().replace("\n", " ") + "\n", next_yard)
       == refusal("old.csv: {no_tenants}")
     expect read_file("out") is none
+  })
+}
+
+test "--empty-old allows a first load" with scenarios {
+  with_tool(() => {
+    expect run_on_yard(yard_header, yard.replace(",x", `,"late, hasp is 3"""`), "--empty-old")
+      == success(["wrote 3 records (3 adds, 0 changes, 0 removes)"])
+    expect read_file("out")
+      == yard_file(["A 00101 111111 A1   Ada", "A 00102 222222 A2   Ben", "A 00103 333333 A3   Cy"])
+  })
+}
+
+test "an empty old roster needs --empty-old even if the new one is empty too" with scenarios {
+  with_tool(() => {
+    expect run_on_yard("{yard_header},,\n", yard_header) == refusal("old.csv: {no_tenants}")
+    expect read_file("out") is none
+    expect run_command("{command} --empty-old").exit_code == 0 and read_file("out") == ""
+  })
+}
+
+test "an old roster whose only tenant is suspended isn't empty" with scenarios {
+  with_tool(() => {
+    expect run_on_export("101,1,A1,overdue\n", "101,1,A1,current\n", options: "--empty-old")
+      == refusal("old.csv: --empty-old was given, but it has 1 tenant")
+    expect read_file("out") is none
+    expect run_command(command).exit_code == 0
+  })
+}
+
+test "--empty-old is judged after the rosters, and before the leavers and --first" with scenarios {
+  (old_file, option, message) = each(
+    (yard_header[..], "", no_tenants),
+    (yard[..], "--empty-old", "--empty-old was given, but it has 3 tenants"),
+  )
+  with_tool(() => {
+    expect run_on_yard(old_file, "{yard_header}101,,,,\n", option)
+      == refusal("new.csv:2: the code is blank")
+    expect run_on_yard(old_file, yard, "{option} --leavers 9 --first 999")
+      == refusal("old.csv: {message}")
   })
 }
 
@@ -653,11 +700,12 @@ fn check_against_model(edit rng: random.Rng, format: model.Format) {
   before = model.random_roster(edit rng, format, is_new: false)
   after = model.random_roster(edit rng, format, is_new: true)
   first = model.random_id(edit rng)
+  usual = command_for(before.is_empty())
   with_tool(() => {
     write_file("layout", format.text())
     write_file("old.csv", before.text)
     write_file("new.csv", after.text)
-    var result = run_command(command)
+    var result = run_command(usual)
     for (name, file) in [("old.csv", before), ("new.csv", after)] {
       if file.complaints.is_empty() { continue }
       expect result == refusal(file.complaints.map(each => "{name}:{each}").join("\ngate-update: "))
@@ -665,17 +713,20 @@ fn check_against_model(edit rng: random.Rng, format: model.Format) {
       return
     }
 
+    mistaken = run_command(command_for(not before.is_empty()))
+    expect mistaken.exit_code == 1 and mistaken.stderr.contains("--empty-old")
+
     gone = format.leavers(before, after)
     if format.objections(gone, before) is some(messages) {
       expect result == refusal(messages.map(each => "new.csv: {each}").join("\ngate-update: "))
       expect read_file("out") is none
-      result = run_command("{command} --leavers {gone.size}")
+      result = run_command("{usual} --leavers {gone.size}")
     }
 
     updates = read_file("out") else panic("nothing was written: {result.stderr}")
     expect result == CommandResult { stderr: format.play(updates, before, after) }
 
-    result = run_command("{command} --leavers {gone.size} --first '{first}'")
+    result = run_command("{usual} --leavers {gone.size} --first '{first}'")
     id = format.named(first, before, after) else {
       expect result.exit_code == 1 and result.stderr.contains("names no tenant")
       expect read_file("out") == updates

@@ -86,6 +86,8 @@ pub type RosterFile {
   first_rows: Map<(Text, Text), (Int, Map<Text, Text>)> = Map(),  // Each with its line.
 }
 
+pub fn RosterFile.is_empty(self) -> Bool { @rows.is_empty() }
+
 fn Column.is_same_in(self, one: Map<Text, Text>, other: Map<Text, Text>) -> Bool {
   (first, second) = (one[@name], other[@name])
   max(first.size, second.size) <= @width and @padded(first) == @padded(second)
@@ -232,6 +234,7 @@ pub fn random_roster(edit rng: Rng, format: Format, is_new: Bool) -> RosterFile 
     }
   }
 
+  if rng.below(12) == 0 { rows.clear() }
   rng.shuffle(edit rows)
   for at, row in rows {
     var values = copy row
