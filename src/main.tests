@@ -649,6 +649,24 @@ test "--empty-old is judged after the rosters, and before the leavers and --firs
   })
 }
 
+const zero_byte = "the file has a zero byte, so it's damaged or has to be saved as UTF-8"
+
+test "zero bytes in place of a row don't hide its tenant" with scenarios {
+  with_tool(() => {
+    expect run_on_yard(yard.replace("\n103,333333,A3,Cy,z\n", "\u{0}".repeat(20)), next_yard)
+      == refusal("old.csv:3: {zero_byte}")
+    expect read_file("out") is none
+  })
+}
+
+test "zero bytes after a layout's comment don't hide its status lines" with scenarios {
+  settings = "length 19\n# Who gets in:" + "\u{0}".repeat(status_lines.size)
+  with_tool(() => {
+    expect run_on_export(old_export, new_export, settings) == refusal("layout:2: {zero_byte}")
+    expect read_file("out") is none
+  })
+}
+
 test "a bad layout stops the run" with scenarios {
   with_tool(() => {
     write_file("layout", layout_text.replace("2-4", "2-6"))
