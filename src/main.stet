@@ -80,6 +80,11 @@ claim before save(out, bytes) {
   }
 }
 
+// Nothing is saved once a zero byte has been read.
+claim before save(_, _) {
+  not any io.read(_, _) returned bytes { bytes.has(0) }
+}
+
 // The controller is taken to have no tenants just when --empty-old says so.
 claim before save(_, bytes) {
   any cli.read<Options>(_, _, _, _, _) returned options {

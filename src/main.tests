@@ -571,10 +571,14 @@ const yard_header = "tenant,code,unit,name,note\n"
 const yard = "{yard_header}101,111111,A1,Ada,x\n102,222222,A2,Ben,y\n103,333333,A3,Cy,z\n"
 const next_yard = yard.replace("103", "104")  // A newcomer gets the code of a leaver.
 
-fn run_on_yard(old_file: Str, new_file: Str, options: Str = "") -> CommandResult {
+fn write_yard(old_file: Str, new_file: Str) {
   write_file("old.csv", old_file)
   write_file("new.csv", new_file)
   write_file("layout", example_layout)
+}
+
+fn run_on_yard(old_file: Str, new_file: Str, options: Str = "") -> CommandResult {
+  write_yard(old_file, new_file)
   run_command("{command} {options}")
 }
 
@@ -663,6 +667,27 @@ test "zero bytes after a layout's comment don't hide its status lines" with scen
   settings = "length 19\n# Who gets in:" + "\u{0}".repeat(status_lines.size)
   with_tool(() => {
     expect run_on_export(old_export, new_export, settings) == refusal("layout:2: {zero_byte}")
+    expect read_file("out") is none
+  })
+}
+
+// The zero bytes may come after a bad line, a byte that isn't UTF-8 or a cell of two lines.
+test "zero bytes anywhere get one message, with the first one's line" (seed: u64) with scenarios {
+  var rng = random.new(seed)
+  name = ["old.csv", "new.csv", "layout"][rng.below(3)]
+  whole = if name == "layout" { example_layout } else { yard.bytes }
+  var bytes = copy whole
+  if rng.below(3) == 0 { bytes = concat(["\"a\nb\",", [0xe9], "\n", whole]) }
+  start = rng.below(bytes.size)
+  for at in start..bytes.size {
+    if at == start or rng.below(2) == 0 { bytes[at] = 0 }
+  }
+
+  line = bytes[..start].split('\n').count()
+  with_tool(() => {
+    write_yard(yard, next_yard)
+    write_file(name, bytes)
+    expect run_command(command) == refusal("{name}:{line}: {zero_byte}")
     expect read_file("out") is none
   })
 }
