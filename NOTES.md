@@ -25,6 +25,7 @@ None.
 11. When a file is written, each header and tenant's row was exactly one line.
 12. No file is written from an old roster with no tenants, unless `--empty-old` is given. With it,
     none is written from one that has any, suspended or not.
+13. No file is written if a roster or the layout has a zero byte.
 
 ## Other rules
 - An add or a change carries all of the tenant's new values, and a remove all of their old ones.

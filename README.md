@@ -102,6 +102,11 @@ Write `space` for a padding or a marker that's a space. The fields `action`, `te
 required, and fields can't overlap. The value of a `status`, an `allow` or a `deny` is the rest of
 its line, trimmed. It's printable ASCII, and can't be blank.
 
+## Zero bytes
+A broken copy can leave zero bytes in place of lines. So a roster or a layout that has one anywhere,
+even in a comment or an unused column, stops the run, with one message that gives the first one's
+line. A file in UTF-16 has them too, and has to be saved as UTF-8.
+
 ## Several units, and suspending tenants
 With a `units` line, the rows that have the same padded id are one tenant, wherever they are. Each
 has to agree with the tenant's first, once they're padded, in every field but the one that's named.
@@ -206,6 +211,7 @@ listed just above, which can still lock a tenant out or give one code to two.
 - Nothing is saved if more than two tenants and more than a tenth of OLD leave, unless `--leavers`
   gives their number. Nor is it if `--leavers` gives any other number. Suspended tenants count
   like the rest.
+- Nothing is saved if a roster or the layout has a zero byte.
 - Nothing is saved if OLD has no tenants, unless `--empty-old` is given. Nor is it if that's given
   and OLD has any, suspended or not.
 - The tenant who's put first is the one whose id is `--first`'s, trimmed and padded. Nothing is

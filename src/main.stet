@@ -135,6 +135,15 @@ claim never uses files except [files.read, save]
 // line, or in a comment or a column that isn't used.
 fn read_text(file: cli.File) -> Text {
   bytes = io.read(file.path()) catch e { fail Failure.unusable("{e.unquoted()}") }
+
+  // A broken copy can leave zero bytes in place of lines, where they'd pass for a note or a
+  // comment.
+  if bytes.find(0) is some(at) {
+    line = 1 + bytes[..at].count(byte => byte == '\n')
+    message = "the file has a zero byte, so it's damaged or has to be saved as UTF-8"
+    fail Failure.refused("{file.path()}", [Mistake { line, message }])
+  }
+
   bytes.utf8_lossy()
 }
 
