@@ -692,6 +692,15 @@ test "zero bytes anywhere get one message, with the first one's line" (seed: u64
   })
 }
 
+test "a row that's commented out isn't sent as another tenant" with scenarios {
+  id = each("#102", "#N/A")
+  with_tool(() => {
+    expect run_on_yard(yard, yard.replace("102", id))
+      == refusal("new.csv:3: the tenant starts with #")
+    expect read_file("out") is none
+  })
+}
+
 test "a bad layout stops the run" with scenarios {
   with_tool(() => {
     write_file("layout", layout_text.replace("2-4", "2-6"))
