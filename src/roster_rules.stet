@@ -282,6 +282,24 @@ pub spec fn is_listing_in(listing: Listing, text: [u8], layout: Layout) -> Bool 
 
 // The lemmas below check the rules above against what must never happen.
 
+// The entry is from a row whose id wasn't typed with a leading #. Only the row can show that, since
+// padding could hide a # or add one.
+pub spec fn is_fit_to_send(entry: Tenant, text: [u8], layout: Layout) -> Bool {
+  opaque
+
+  header = filled_rows(text).first() else return false
+  names = names_in(header)
+  any row in filled_rows(text)[1..] {
+    is_tenant_in(entry, row, names, layout)
+      and not value_in(row, names, layout.id_field).starts_with("#")
+  }
+}
+
+pub proof fn new_entries_are_fit_to_send(listing: Listing, text: [u8], layout: Layout) {
+  require is_valid_roster(text, layout, :new_roster), is_listing_in(listing, text, layout)
+  claim every _, entry in listing.admitted.tenants { is_fit_to_send(entry, text, layout) }
+}
+
 // The header and each tenant's row are one line, so no quote can hide a row inside another.
 pub proof fn each_row_is_one_line(text: [u8], layout: Layout, role: Role) {
   require is_valid_roster(text, layout, role)
