@@ -79,8 +79,10 @@ them. So a real address of two lines has to be put on one. Rows of blank cells a
 If the layout uses the last column, a tenant's row has to end with a line break, even if that cell
 is quoted or blank, since the file may have been cut short there. A header or a blank row needn't.
 
-A code in NEW may have only the keypad's keys, even if it hasn't changed. It's judged after trimming
-and before padding. A code in OLD needn't, so that one which can't be typed can be replaced.
+These rules hold for every row of NEW, even an unchanged or a suspended tenant's. A value is judged
+after trimming and before padding. OLD is exempt, so that what's on the controller can be mended.
+- A code may have only the keypad's keys.
+- An id can't start with `#`, as `#N/A` does. So a row can't be commented out: delete it instead.
 
 ## The layout
 Each line is one setting, and those from `keys` on are optional. A line that starts with `#` is a
@@ -175,7 +177,7 @@ listed just above, which can still lock a tenant out or give one code to two.
   - It's valid CSV, with one column for each field and for any status, and every row is as long as
     the header. No cell of the header or of a tenant's row has a line break.
   - Every value is printable and fits its field, no tenant or code is blank, and every status is in
-    a list. In NEW, each code has only the keypad's keys.
+    a list. In NEW, no id starts with `#`, and each code has only the keypad's keys.
   - No code is in the rows of two tenants, suspended or not.
   - A tenant has a second row only with `units`, and it agrees with their first.
   - If the last column is used, the last tenant's row ends with a line break.

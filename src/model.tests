@@ -29,7 +29,7 @@ pub fn random_format(edit rng: Rng) -> Format {
   for name in names {
     start = end + rng.below(2)
     width = 3 + rng.below(3)
-    pad = pick(edit rng, ["0", " ", "*"])
+    pad = pick(edit rng, ["0", " ", "*", "#"])
     columns.push(Column { name, start, width, is_left: rng.below(2) == 0, pad })
     end = start + width
   }
@@ -160,6 +160,7 @@ fn RosterFile.add_row(
     damage.push("the row has an unknown status")
   }
 
+  if @is_new and values["tenant"].starts_with("#") { damage.push("the tenant starts with #") }
   keys = format.keys else "0123456789"
   if @is_new and values["code"].chars.any(char => not keys.chars.has(char)) {
     damage.push("the code has a character that isn't on the keypad")
@@ -212,6 +213,7 @@ pub fn random_roster(edit rng: Rng, format: Format, is_new: Bool) -> RosterFile 
     var values = Map<Text, Text>()
     values["action"] = ""
     values["tenant"] = "{id}"
+    if rng.below(24) == 0 { values["tenant"] = pick(edit rng, ["#{id}", "{id}#"]) }
     values["code"] = "9{codes[at]}"
     values["name"] = pick(edit rng, ["", "Al", "B,o"])
     values["note"] = pick(edit rng, ["ok", "café", "late, call"])

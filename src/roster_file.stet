@@ -9,7 +9,7 @@ import ./roster { Code, Id, Role, Roster, Tenant }
 import ./roster_rules {
   agrees_with, bad_lines, first_with, has_denied_row, has_good_values, has_one_column, has_own_code,
   ids_in, is_denied_in, is_entry_in, is_good_header, is_good_row, is_listing_in, is_listing_of,
-  is_one_line, is_tenant_in, is_unit_field, is_valid_roster, key_in, names_in, suits_keypad,
+  is_one_line, is_tenant_in, is_unit_field, is_valid_roster, key_in, names_in, suits_role,
   suits_tenant, uses_last_column, value_in, verdict_in,
 }
 import ./sheet { Row }
@@ -27,6 +27,7 @@ spec fn Header.is_for(self, layout: Layout) -> Bool {
 
 const several_lines = "the row runs over several lines, so remove its stray quotes or line breaks"
 const cut_short = "the file may be cut short, so end it with a line break if it's whole"
+const broken_id = "the tenant starts with #"
 const off_keypad = "the code has a character that isn't on the keypad"
 const unknown_status = "the row has an unknown status"
 
@@ -119,18 +120,21 @@ fn Header.tenant(self, row: Row, layout: Layout) -> Tenant {
 fn Header.check_is_undamaged(self, row: Row, layout: Layout, role: Role) {
   claim succeeds
     == (verdict_in(row.bytes(), @bytes(), layout) is not none
-      and suits_keypad(row.bytes(), @bytes(), layout, role)
+      and suits_role(row.bytes(), @bytes(), layout, role)
       and not (row.is_unended and uses_last_column(@bytes(), layout)))
   claim if fails Mistake(mistake) { mistake.line == row.line }
 
   may_be_cut = row.is_unended
     and (layout.fields.any(field => @names.last() == field.name)
       or (layout.statuses is some(statuses) and @names.last() == statuses.column))
-  is_off_keypad = role is :new_roster
-    and not @value(row, layout.code_field).bytes.all(byte => layout.keys.has(byte))
   var faults = List<Text>()
   if @verdict(row, layout) is none { faults.push(unknown_status) }
-  if is_off_keypad { faults.push(off_keypad) }
+  if role is :new_roster {
+    code = @value(row, layout.code_field)
+    if @value(row, layout.id_field).starts_with("#") { faults.push(broken_id) }
+    if not code.bytes.all(byte => layout.keys.has(byte)) { faults.push(off_keypad) }
+  }
+
   if may_be_cut { faults.push(cut_short) }
   if not faults.is_empty() { refuse(row, faults.join(", and ")) }
 }

@@ -387,3 +387,28 @@ test "a tenant is suspended if any of their rows is denied" {
       others
     }
 }
+
+test "an id can't start with # once it's trimmed, though it may have one or be padded with them" {
+  expect complaints("tenant,code,name\n{each("#", "#7", " #7", "\"\t#7\"")},12,Ann\n")
+    == ["2: {broken_id}"]
+  expect rows_of(
+    "tenant,code,name\n7#,12,#1\n",
+    layout_text.replace("2-4   right 0", "2-4 right #"),
+  ) == [" #7# 0012 #1...."]
+}
+
+test "an id that starts with # is bad even if it's suspended, and hides no other mistake" {
+  text = """
+    account status,tenant,code,name
+    overdue,#1,11,A
+    current,#2,11,B
+    current,#3,33,Bernard
+    auction,#4,#4,D
+    """
+  expect complaints(text, by_status) == [
+    "2: {broken_id}",
+    "3: the code is the same as on line 2",
+    "4: the name has 7 characters, but its field has room for 6",
+    "5: {unknown_status}, and {broken_id}, and {off_keypad}, and {cut_short}",
+  ]
+}

@@ -129,12 +129,13 @@ pub spec fn has_own_code(
     and key_in(rows[first], names, layout.id_field) == key_in(rows[at], names, layout.id_field)
 }
 
-// The controller may already hold a code that can't be typed, and it has to be possible to replace
-// it.
-pub spec fn suits_keypad(row: [List<u8>], names: [List<u8>], layout: Layout, role: Role) -> Bool {
+// The controller may already hold an id or a code that mustn't be sent, and it has to be possible
+// to replace it.
+pub spec fn suits_role(row: [List<u8>], names: [List<u8>], layout: Layout, role: Role) -> Bool {
   opaque
 
-  role is :old_roster or layout.has_keys_for(value_in(row, names, layout.code_field))
+  (id, code) = (value_in(row, names, layout.id_field), value_in(row, names, layout.code_field))
+  role is :old_roster or (not id.starts_with("#") and layout.has_keys_for(code))
 }
 
 // `rows` are those below the header.
@@ -148,7 +149,7 @@ pub spec fn is_good_row(
   0 <= at < rows.size
     and has_good_values(rows[at], names, layout)
     and verdict_in(rows[at], names, layout) is not none
-    and suits_keypad(rows[at], names, layout, role)
+    and suits_role(rows[at], names, layout, role)
     and suits_tenant(rows, at, names, layout)
     and has_own_code(rows, at, names, layout)
 }
