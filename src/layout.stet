@@ -49,6 +49,7 @@ pub type Layout {
   pub readonly keys: List<u8>,  // Those on the keypad.
   pub readonly units: Units,
   pub readonly statuses: Statuses?,
+  pub readonly shortest: Size,  // The fewest characters in a new code, before it's padded.
 }
   claim @fields.has(@id_field) and @id_field.name == id_name
   claim @fields.has(@code_field) and @code_field.name == code_name
@@ -60,6 +61,7 @@ pub type Layout {
   claim @markers.add != @markers.change and @markers.add != @markers.remove
   claim @markers.change != @markers.remove
   claim can_vary(@units, @fields)
+  claim 1 <= @shortest <= @code_field.width()
 
 pub spec fn is_apart(one: Field, other: Field) -> Bool {
   one.end <= other.start or other.end <= one.start
@@ -99,6 +101,12 @@ pub spec fn has_own_column(statuses: Statuses?, fields: [Field]) -> Bool {
   every field in fields { field.name != given.column }
 }
 
+pub spec fn fits_code(size: Int, fields: [Field]) -> Bool {
+  any field in fields {
+    field.name == code_name and 1 <= size <= field.end - field.start
+  }
+}
+
 pub spec fn is_sound(length: Int, markers: Markers, all_fields: [Field]) -> Bool {
   are_apart(all_fields, length)
     and have_own_names(all_fields)
@@ -122,6 +130,7 @@ pub type Flaw =
   | fixed_field(name: Text)
   | unknown_field(name: Text)
   | status_is_field(name: Text)
+  | bad_shortest(width: Size)
 
 Flaw is Shown {
   fn text(self) -> Text {
@@ -135,6 +144,7 @@ Flaw is Shown {
       :fixed_field(name) => "units can't name the {name}, since a tenant has only one"
       :unknown_field(name) => "units names {name}, which isn't a field"
       :status_is_field(name) => "the status column, {name}, is also a field"
+      :bad_shortest(width) => "shortest has to be from 1 to the code field's width, {width}"
     }
   }
 }
@@ -175,11 +185,13 @@ pub fn Layout.new(
   keys: [u8],
   units: Units = :one_row,
   statuses: Statuses? = none,
+  shortest: Size = 1,
 ) -> Layout {
   claim succeeds
     == (is_sound(length, markers, all_fields)
       and can_vary(units, all_fields)
-      and has_own_column(statuses, all_fields))
+      and has_own_column(statuses, all_fields)
+      and fits_code(shortest, all_fields))
   claim if succeeds {
     result.length == length
       and result.line_ending == line_ending
@@ -187,6 +199,7 @@ pub fn Layout.new(
       and result.keys == keys
       and result.units == units
       and identical(result.statuses, statuses)
+      and result.shortest == shortest
   }
 
   claim if succeeds {
@@ -210,6 +223,8 @@ pub fn Layout.new(
     fail Flaw.status_is_field(given.column)
   }
 
+  if not (1 <= shortest <= code_field.width()) { fail Flaw.bad_shortest(code_field.width()) }
+
   Layout {
     length,
     line_ending,
@@ -221,6 +236,7 @@ pub fn Layout.new(
     keys,
     units,
     statuses,
+    shortest,
   }
 }
 

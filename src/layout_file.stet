@@ -3,8 +3,8 @@ import ./controller { Action }
 import ./field { Alignment, Field }
 import ./layout { Layout, Length, LineEnding, Markers, Statuses, Units, Verdict, max_length }
 import ./layout_rules {
-  is_ignored, is_keys_line, is_layout_in, is_line_for, is_status_line, is_units_line,
-  is_verdict_line, spelled, value_after,
+  is_ignored, is_keys_line, is_layout_in, is_line_for, is_shortest_line, is_status_line,
+  is_units_line, is_verdict_line, spelled, value_after,
 }
 import ./mistake { Mistake }
 
@@ -16,6 +16,7 @@ type Draft {
   markers: Map<Action, Text> = Map(),
   fields: List<Field> = [],
   keys: Text? = none,
+  shortest: Size? = none,
   units: Units = :one_row,
   status_column: Text? = none,
   verdicts: Map<List<u8>, Verdict> = Map(),
@@ -28,6 +29,7 @@ spec fn Draft.has_read(self, line: [u8]) -> Bool {
     ["length", number] => @length is some(length) and number.parse_digits(10) == length
     ["ending", name] => @line_ending is some(ending) and ending.name.bytes == name
     ["keys", word] => @keys is some(keys) and keys.bytes == word
+    ["shortest", number] => @shortest is some(size) and number.parse_digits(10) == size
     ["units", ..] => is_units_line(words, @units)
     ["status", ..] => @status_column is some(column) and is_status_line(line, column)
     ["allow", ..] => @verdicts.get(value_after("allow", line)) == :allow
@@ -77,6 +79,12 @@ fn parse_field(name: Str, columns: Str, side: Str, padding: Str) -> Field {
   Field { name: name.lower_ascii(), start: first - 1, end: last, alignment, pad: pad[0] }
 }
 
+// The code's field may be on a later line, so the range is left to `Layout.new`.
+fn parse_shortest(word: Str) -> Size {
+  if word.parse_digits(10) is some(number) and Size.of(number) is some(size) { return size }
+  refuse("expected a number from 1 to the code field's width, but found \"{word}\"")
+}
+
 fn Draft.set_units(edit self, take units: Units) {
   if @units is not :one_row { refuse("the units are given twice") }
   @units = units
@@ -117,6 +125,10 @@ fn Draft.read_line(edit self, line: Str) {
 
   claim if succeeds { @keys == old @keys or is_keys_line(line.word_list()) }
   claim if succeeds {
+    @shortest == old @shortest or is_shortest_line(line.word_list())
+  }
+
+  claim if succeeds {
     @units == old @units or is_units_line(line.word_list(), @units)
   }
 
@@ -156,6 +168,10 @@ fn Draft.read_line(edit self, line: Str) {
 
       @keys = keys
     }
+    ["shortest", number] => {
+      if @shortest is not none { refuse("the shortest code is given twice") }
+      @shortest = parse_shortest(number)
+    }
     ["units"] => @set_units(:all_alike)
     ["units", name] => @set_units(:differing_in(name.lower_ascii()))
     ["status", ..] => {
@@ -169,9 +185,10 @@ fn Draft.read_line(edit self, line: Str) {
     ["marker", ..] => refuse("expected a line such as: marker add A")
     ["field", ..] => refuse("expected a line such as: field code 8-13 right 0")
     ["keys", ..] => refuse("expected a line such as: keys 0123456789ABCD")
+    ["shortest", ..] => refuse("expected a line such as: shortest 4")
     ["units", ..] => refuse("expected a line such as: units unit")
     else => refuse(
-      "expected a line that starts with length, ending, marker, field or keys, or with units, status, allow or deny"
+      "expected a line that starts with length, ending, marker, field or keys, or with shortest, units, status, allow or deny"
     )
   }
 }
@@ -201,7 +218,16 @@ fn Draft.finish(self) -> Layout {
   markers = Markers { add: @marker(:add), change: @marker(:change), remove: @marker(:remove) }
   keys = @keys else "0123456789"
   statuses = @statuses()
-  Layout(length, line_ending, markers, @fields, keys, @units, statuses) catch flaw {
+  Layout(
+    length,
+    line_ending,
+    markers,
+    @fields,
+    keys,
+    @units,
+    statuses,
+    @shortest else 1,
+  ) catch flaw {
     fail Mistake { line: none, message: "{flaw}" }
   }
 }
@@ -221,6 +247,8 @@ pub fn parse(text: Str) -> Layout {
 
     invariant draft.keys is none
       or any done in lines[..index] { not is_ignored(done) and is_keys_line(done.word_list()) }
+    invariant draft.shortest is none
+      or any done in lines[..index] { not is_ignored(done) and is_shortest_line(done.word_list()) }
     invariant draft.units is :one_row or any done in lines[..index] {
       not is_ignored(done) and is_units_line(done.word_list(), draft.units)
     }

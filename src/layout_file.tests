@@ -46,6 +46,30 @@ test "the keys are one word of printable ASCII, on one line" {
   expect complaint(comment, "keys 123\nkeys 123") == "2: the keys are given twice"
 }
 
+test "the shortest code has one character, unless a line before or after its field gives more" {
+  expect parse(layout_text).shortest == 1
+  size = each(1..=4)
+  expect parse("shortest {size}\n{layout_text}").shortest == size
+  expect parse("{layout_text}\nshortest 0{size}").shortest == size
+}
+
+test "the shortest code is given once, as a number from 1 to its field's width" {
+  comment = "# A small controller."
+  for number in ["0", "5", "4294967296"] {
+    expect complaint(comment, "shortest {number}")
+      == "shortest has to be from 1 to the code field's width, 4"
+  }
+
+  for word in ["four", "-1", "+2", "2.0", "99999999999999999999"] {
+    expect complaint(comment, "shortest {word}")
+      == "1: expected a number from 1 to the code field's width, but found \"{word}\""
+  }
+
+  expect complaint(comment, each("shortest", "shortest 2 3"))
+    == "1: expected a line such as: shortest 4"
+  expect complaint(comment, "shortest 1\nshortest 1") == "2: the shortest code is given twice"
+}
+
 test "a tenant has one row, unless a line gives the units" {
   expect parse(layout_text).units == :one_row
   expect parse("units\n{layout_text}").units == :all_alike
@@ -101,7 +125,7 @@ test "statuses need one column that isn't a field, and some of each verdict" {
 
 test "a bad line is refused with its number" {
   expect complaint("length 16", "lenght 16")
-    == "2: expected a line that starts with length, ending, marker, field or keys, or with units, status, allow or deny"
+    == "2: expected a line that starts with length, ending, marker, field or keys, or with shortest, units, status, allow or deny"
   expect complaint("length 16", "length") == "2: expected a line such as: length 40"
   expect complaint("ending lf", "ending lf # Unix") == "3: expected a line such as: ending crlf"
   expect complaint("ending lf", "ending dos")

@@ -47,6 +47,7 @@ pub spec fn is_obeyed(line: [u8], layout: Layout) -> Bool {
     ["length", number] => number.parse_digits(10) == layout.length
     ["ending", name] => layout.line_ending.name.bytes == name
     ["keys", keys] => layout.keys == keys
+    ["shortest", number] => number.parse_digits(10) == layout.shortest
     ["units", ..] => is_units_line(words, layout.units)
     ["status", ..] => layout.statuses is some(statuses) and is_status_line(line, statuses.column)
     ["allow", ..] => layout.statuses is some(statuses)
@@ -66,6 +67,8 @@ pub spec fn is_obeyed(line: [u8], layout: Layout) -> Bool {
 
 pub spec fn is_keys_line(words: [List<u8>]) -> Bool { words is ["keys", _] }
 
+pub spec fn is_shortest_line(words: [List<u8>]) -> Bool { words is ["shortest", _] }
+
 pub spec fn is_ignored(line: Str) -> Bool { line.is_blank() or line.trim().starts_with("#") }
 
 spec fn come_from(statuses: Statuses, lines: [Str]) -> Bool {
@@ -81,10 +84,13 @@ spec fn come_from(statuses: Statuses, lines: [Str]) -> Bool {
 
 // The layout does what every line says, and has no field or status that they don't give it. Unless
 // one lists the keys, they're the digits, and unless one gives the units, a tenant has one row.
+// Unless one gives the shortest code, one character is enough.
 pub spec fn is_layout_in(layout: Layout, lines: [Str]) -> Bool {
   (every line in lines { is_ignored(line) or is_obeyed(line, layout) })
     and (layout.keys == "0123456789".bytes
       or any line in lines { not is_ignored(line) and is_keys_line(line.word_list()) })
+    and (layout.shortest == 1
+      or any line in lines { not is_ignored(line) and is_shortest_line(line.word_list()) })
     and (layout.units is :one_row or any line in lines {
       not is_ignored(line) and is_units_line(line.word_list(), layout.units)
     })
