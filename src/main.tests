@@ -571,14 +571,19 @@ const yard_header = "tenant,code,unit,name,note\n"
 const yard = "{yard_header}101,111111,A1,Ada,x\n102,222222,A2,Ben,y\n103,333333,A3,Cy,z\n"
 const next_yard = yard.replace("103", "104")  // A newcomer gets the code of a leaver.
 
-fn write_yard(old_file: Str, new_file: Str) {
+fn write_yard(old_file: Str, new_file: Str, settings: Str = "") {
   write_file("old.csv", old_file)
   write_file("new.csv", new_file)
-  write_file("layout", example_layout)
+  write_file("layout", concat([example_layout, settings]))
 }
 
-fn run_on_yard(old_file: Str, new_file: Str, options: Str = "") -> CommandResult {
-  write_yard(old_file, new_file)
+fn run_on_yard(
+  old_file: Str,
+  new_file: Str,
+  options: Str = "",
+  settings: Str = "",
+) -> CommandResult {
+  write_yard(old_file, new_file, settings)
   run_command("{command} {options}")
 }
 
@@ -698,6 +703,29 @@ test "a row that's commented out isn't sent as another tenant" with scenarios {
     expect run_on_yard(yard, yard.replace("102", id))
       == refusal("new.csv:3: the tenant starts with #")
     expect read_file("out") is none
+  })
+}
+
+test "a footer and a lookup's 0 aren't sent as codes" with scenarios {
+  leftovers = yard.replace("222222", "0") + "Total,3,,,\n"
+  too_short = "the code is too short (it needs at least 4 characters)"
+  with_tool(() => {
+    expect run_on_yard(yard, leftovers, settings: "shortest 4\n")
+      == refusal("new.csv:3: {too_short}\ngate-update: new.csv:5: {too_short}")
+    expect read_file("out") is none
+  })
+}
+
+test "a short code and a broken id in the old roster can be mended" with scenarios {
+  damaged = yard.replace("111111", "0").replace("102", "#N/A")
+  with_tool(() => {
+    expect run_on_yard(damaged, yard.replace("111111", "1234"), settings: "shortest 4\n")
+      == success(["wrote 3 records (1 add, 1 change, 1 remove)"])
+    expect read_file("out") == yard_file([
+      "D 0#N/A 222222 A2   Ben",
+      "C 00101 001234 A1   Ada",
+      "A 00102 222222 A2   Ben",
+    ])
   })
 }
 
