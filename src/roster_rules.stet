@@ -283,8 +283,8 @@ pub spec fn is_listing_in(listing: Listing, text: [u8], layout: Layout) -> Bool 
 
 // The lemmas below check the rules above against what must never happen.
 
-// The entry is from a row whose id wasn't typed with a leading #. Only the row can show that, since
-// padding could hide a # or add one.
+// The entry is from a row whose id wasn't typed with a leading #, and whose code is long enough.
+// Only the row can show that, since padding could hide either fault.
 pub spec fn is_fit_to_send(entry: Tenant, text: [u8], layout: Layout) -> Bool {
   opaque
 
@@ -293,6 +293,7 @@ pub spec fn is_fit_to_send(entry: Tenant, text: [u8], layout: Layout) -> Bool {
   any row in filled_rows(text)[1..] {
     is_tenant_in(entry, row, names, layout)
       and not value_in(row, names, layout.id_field).starts_with("#")
+      and value_in(row, names, layout.code_field).size >= layout.shortest
   }
 }
 
