@@ -17,7 +17,8 @@ None.
 7. No file is written with more than two leavers who are also more than a tenth of the old roster,
    unless `--leavers` gave their exact number. With any other number, none is written at all. This
    counts tenants, suspended or not, and never rows.
-8. No add or change carries a code that the keypad can't type, or an id typed with a leading `#`.
+8. No add or change carries a code that the keypad can't type, a code that was typed with fewer
+   characters than `shortest`, or an id that was typed with a leading `#`.
 9. No record adds or changes a tenant who has a denied row in the new roster, and after the last the
    controller holds none of them.
 10. Whoever `--first` names, a file that's written leaves the controller with the same entries as it
@@ -65,8 +66,8 @@ None.
   CSV.
 - A row whose tenant and code are both among the headings is a second header, and stops the run.
 - A row is reported for an unknown status, for an id that starts with `#`, for a code that isn't on
-  the keypad, or as cut short only if it has no other mistake, isn't a duplicate
-  and doesn't differ from its tenant's first row. If it has several of those faults, its one message
+  the keypad or is too short, or as cut short only if it has no other mistake, isn't a duplicate and
+  doesn't differ from its tenant's first row. If it has several of those faults, its one message
   gives them all.
 - A row is compared with its tenant's first even if that one is bad. If it differs in several
   fields, its message names the one that's first in the layout file.

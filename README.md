@@ -82,6 +82,8 @@ is quoted or blank, since the file may have been cut short there. A header or a 
 These rules hold for every row of NEW, even an unchanged or a suspended tenant's. A value is judged
 after trimming and before padding. OLD is exempt, so that what's on the controller can be mended.
 - A code may have only the keypad's keys.
+- A code needs at least as many characters as the layout's `shortest` line says. Without that line,
+  a footer such as `Total,3,,,` or a lookup's `0` becomes a code that anyone could guess.
 - An id can't start with `#`, as `#N/A` does. So a row can't be commented out: delete it instead.
 
 ## The layout
@@ -95,6 +97,7 @@ comment. [example/layout.txt](example/layout.txt) is a whole one.
 | `marker add A` | What goes in the `action` field. There's one each for `add`, `change` and `remove`. |
 | `field code 9-14 right 0` | A field's name, its columns (counted from 1, and `9` for just one), the side that the value is on, and the character that pads it. |
 | `keys 0123456789ABCD` | All of the keypad's keys, as one word of printable ASCII. Case matters. Without this line, they're 0 to 9. |
+| `shortest 4` | The fewest characters in a code in NEW, from 1 to the `code` field's width. It's allowed once. Without this line, any length passes. |
 | `units unit` | A tenant may have several rows, which may differ only in this field. With `units` alone, they can't differ in any. It can't be `action`, `tenant` or `code`. |
 | `status Account Status` | The column that has each row's status. It can't also be a field, and needs at least one `allow` and one `deny`. |
 | `allow current` | A status that lets a tenant in. |
@@ -177,7 +180,8 @@ listed just above, which can still lock a tenant out or give one code to two.
   - It's valid CSV, with one column for each field and for any status, and every row is as long as
     the header. No cell of the header or of a tenant's row has a line break.
   - Every value is printable and fits its field, no tenant or code is blank, and every status is in
-    a list. In NEW, no id starts with `#`, and each code has only the keypad's keys.
+    a list. In NEW, no id starts with `#`, and each code has only the keypad's keys, and at least
+    `shortest` of them.
   - No code is in the rows of two tenants, suspended or not.
   - A tenant has a second row only with `units`, and it agrees with their first.
   - If the last column is used, the last tenant's row ends with a line break.
@@ -188,7 +192,7 @@ listed just above, which can still lock a tenant out or give one code to two.
 - The layout has the length, the ending, the markers and the fields that its file's lines give, and
   no other field. Its fields don't overlap, and its markers differ. Its length is at most 10000, and
   its keys are those of the `keys` line, or else the digits. Its units, its status column and what
-  it allows and denies are just what its lines say.
+  it allows and denies are just what its lines say, and so is its shortest code, which is otherwise 1.
 
 **The order of the records**
 - After every record, no code belongs to two tenants, and after the last the controller holds

@@ -729,6 +729,17 @@ test "a short code and a broken id in the old roster can be mended" with scenari
   })
 }
 
+test "a short code or a broken id stops the run even if it hasn't changed" with scenarios {
+  (damaged, message) = each(
+    (yard.replace("111111", "111"), "too short"),
+    (yard.replace("101", "#101"), "starts with #"),
+  )
+  with_tool(() => {
+    result = run_on_yard(damaged, damaged, settings: "shortest 4\n")
+    expect result.exit_code == 1 and result.stderr.contains(message)
+  })
+}
+
 test "a bad layout stops the run" with scenarios {
   with_tool(() => {
     write_file("layout", layout_text.replace("2-4", "2-6"))

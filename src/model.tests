@@ -17,6 +17,7 @@ pub type Format {
   length: Size,
   ending: (Text, Text),
   keys: Text?,
+  shortest: Int?,
   units: Text? = none,
   has_status: Bool = false,
 }
@@ -37,7 +38,8 @@ pub fn random_format(edit rng: Rng) -> Format {
   rng.shuffle(edit columns)
   endings: List<(Text, Text)> = [("crlf", "\r\n"), ("lf", "\n"), ("cr", "\r"), ("nothing", "")]
   keys: Text? = if rng.below(2) == 0 { none } else { "123456789A" }
-  Format { columns, length: end + rng.below(3), ending: endings[rng.below(4)], keys }
+  shortest: Int? = if rng.below(2) == 0 { none } else { 2 }
+  Format { columns, length: end + rng.below(3), ending: endings[rng.below(4)], keys, shortest }
 }
 
 // Adds a units line, the lines for statuses, or both.
@@ -55,6 +57,7 @@ pub fn Format.text(self) -> Text {
   }
 
   if @keys is some(keys) { text.add("keys {keys}\n") }
+  if @shortest is some(size) { text.add("shortest {size}\n") }
   if @units is some(name) { text.add("units {name}\n") }
   if @has_status {
     text.add("deny in lien\nstatus State\nallow Paid\ndeny late\n")
@@ -166,6 +169,10 @@ fn RosterFile.add_row(
     damage.push("the code has a character that isn't on the keypad")
   }
 
+  if @is_new and format.shortest is some(size) and values["code"].size < size {
+    damage.push("the code is too short (it needs at least {size} characters)")
+  }
+
   if ending == "" and header.last() != "note" {
     damage.push("the file may be cut short, so end it with a line break if it's whole")
   }
@@ -217,8 +224,8 @@ pub fn random_roster(edit rng: Rng, format: Format, is_new: Bool) -> RosterFile 
     values["code"] = "9{codes[at]}"
     values["name"] = pick(edit rng, ["", "Al", "B,o"])
     values["note"] = pick(edit rng, ["ok", "café", "late, call"])
-    if rng.below(24) == 0 {
-      values["code"] = pick(edit rng, ["A", "a", "#", "0"]) + "{codes[at]}"
+    if rng.below(16) == 0 {
+      values["code"] = pick(edit rng, ["A", "a", "#", "0", "", ""]) + "{codes[at]}"
     }
 
     for _ in 0..=if format.units is none { 0 } else { rng.below(3) } {

@@ -133,6 +133,9 @@ fn Header.check_is_undamaged(self, row: Row, layout: Layout, role: Role) {
     code = @value(row, layout.code_field)
     if @value(row, layout.id_field).starts_with("#") { faults.push(broken_id) }
     if not code.bytes.all(byte => layout.keys.has(byte)) { faults.push(off_keypad) }
+    if code.size < layout.shortest {
+      faults.push("the code is too short (it needs at least {layout.shortest} characters)")
+    }
   }
 
   if may_be_cut { faults.push(cut_short) }

@@ -412,3 +412,27 @@ test "an id that starts with # is bad even if it's suspended, and hides no other
     "5: {unknown_status}, and {broken_id}, and {off_keypad}, and {cut_short}",
   ]
 }
+
+const too_short = "the code is too short (it needs at least 3 characters)"
+
+test "a code's length is judged in each row, after trimming and before padding" {
+  text = "tenant,code,name\n1,012,A\n1, 12 ,B\n2,345,C\n3,6789,D\n4,0,E\n"
+  expect complaints(text, "{by_name}\nshortest 3") == ["3: {too_short}", "6: {too_short}"]
+  expect complaints(text, by_name) == []
+}
+
+test "a short code is bad even if it's suspended, and hides no other mistake" {
+  text = """
+    account status,tenant,code,name
+    overdue,1,11,A
+    current,2,11,B
+    current,3,,C
+    auction,#4,#4,D
+    """
+  expect complaints(text, "{by_status}\nshortest 3") == [
+    "2: {too_short}",
+    "3: the code is the same as on line 2",
+    "4: the code is blank",
+    "5: {unknown_status}, and {broken_id}, and {off_keypad}, and {too_short}, and {cut_short}",
+  ]
+}

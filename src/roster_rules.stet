@@ -135,7 +135,8 @@ pub spec fn suits_role(row: [List<u8>], names: [List<u8>], layout: Layout, role:
   opaque
 
   (id, code) = (value_in(row, names, layout.id_field), value_in(row, names, layout.code_field))
-  role is :old_roster or (not id.starts_with("#") and layout.has_keys_for(code))
+  role is :old_roster
+    or (not id.starts_with("#") and layout.has_keys_for(code) and code.size >= layout.shortest)
 }
 
 // `rows` are those below the header.
