@@ -2,7 +2,6 @@
 import cli
 import io
 import system
-import ./controller { keeps_out }
 import ./layout { Layout }
 import ./layout_file
 import ./layout_rules { is_layout_in }
@@ -10,9 +9,9 @@ import ./leavers
 import ./listing { Listing }
 import ./mistake { Mistake }
 import ./priority
-import ./roster { Id, Role }
+import ./roster { Role }
 import ./roster_file
-import ./roster_rules { is_denied_in, is_listing_in, is_valid_roster }
+import ./roster_rules { is_listing_in, is_valid_roster }
 import ./summary
 import ./update_file
 
@@ -113,16 +112,15 @@ claim before save(_, bytes) {
 }
 
 // No record adds or changes a tenant who has a denied row in NEW, and after the last the controller
-// holds none of them.
+// holds none of them. Nor does an add or a change carry a code that's too short there, or an id
+// that starts with #.
 claim before save(_, bytes) {
   any cli.read<Options>(_, _, _, _, _) returned options {
     any update_file.between(before, _, layout, _) returned file {
       bytes == file.bytes and any io.read(path, _) returned text {
-        path == options.new_roster.path() and every id: Id {
-          if is_denied_in(id, text.utf8_lossy(), layout) {
-            keeps_out(id, before.admitted, file.updates)
-          }
-        }
+        path == options.new_roster.path()
+          and update_file.keeps_denied_out(file.updates, before, text.utf8_lossy(), layout)
+          and update_file.are_fit_to_send(file.updates, text.utf8_lossy(), layout)
       }
     }
   }

@@ -191,6 +191,8 @@ pub spec fn bad_lines(
 }
 
 pub spec fn is_valid_roster(text: [u8], layout: Layout, role: Role) -> Bool {
+  opaque
+
   rows = filled_rows(text)
   header = rows.first() else return false
   names = names_in(header)
@@ -278,6 +280,8 @@ pub spec fn is_listing_of(
 }
 
 pub spec fn is_listing_in(listing: Listing, text: [u8], layout: Layout) -> Bool {
+  opaque
+
   header = filled_rows(text).first() else return false
   is_listing_of(listing, filled_rows(text)[1..], names_in(header), layout)
 }

@@ -6,6 +6,7 @@ import ./listing { Listing }
 import ./plan
 import ./priority
 import ./roster { Id }
+import ./roster_rules { is_denied_in, is_fit_to_send, is_listing_in, is_valid_roster }
 
 pub data UpdateFile { updates: List<Update>, bytes: List<u8> }
 
@@ -54,6 +55,46 @@ pub spec fn can_all_be_typed(updates: [Update], layout: Layout) -> Bool {
   }
 }
 
+// In these two, `text` is the new roster's.
+pub spec fn keeps_denied_out(
+  updates: [Update],
+  before: Listing,
+  text: [u8],
+  layout: Layout,
+) -> Bool {
+  opaque
+
+  every id: Id {
+    if is_denied_in(id, text, layout) { keeps_out(id, before.admitted, updates) }
+  }
+}
+
+pub spec fn are_fit_to_send(updates: [Update], text: [u8], layout: Layout) -> Bool {
+  opaque
+
+  every update in updates {
+    update.action is :remove or is_fit_to_send(update.tenant, text, layout)
+  }
+}
+
+proof fn following_rows(
+  updates: [Update],
+  before: Listing,
+  after: Listing,
+  text: [u8],
+  layout: Layout,
+) {
+  require is_valid_roster(text, layout, :new_roster), is_listing_in(after, text, layout)
+  require every id in after.suspended { keeps_out(id, before.admitted, updates) }
+  require every update in updates {
+    update.action is :remove or after.admitted.tenants.get(update.tenant.id) == update.tenant
+  }
+
+  claim keeps_denied_out(updates, before, text, layout) and are_fit_to_send(updates, text, layout)
+
+  roster_rules.new_entries_are_fit_to_send(after, text, layout)
+}
+
 fn record_of(update: Update, layout: Layout) -> List<u8> {
   proved require layout.describes(update.tenant)
   claim is_record_of(result, update, layout)
@@ -79,6 +120,14 @@ pub fn between(before: Listing, after: Listing, layout: Layout, first: Id? = non
   claim every id in after.suspended { keeps_out(id, before.admitted, result.updates) }
   claim spells(result.bytes, result.updates, layout)
   claim if layout.can_type_all(after.admitted) { can_all_be_typed(result.updates, layout) }
+  claim every text: Text {
+    if is_valid_roster(text, layout, :new_roster) and is_listing_in(after, text, layout) {
+      keeps_denied_out(result.updates, before, text, layout)
+        and are_fit_to_send(result.updates, text, layout)
+    }
+  } by {
+    following_rows(result.updates, before, after, text, layout)
+  }
 
   var updates = plan.updates_between(before.admitted, after.admitted)
   if first is some(id) {
@@ -86,7 +135,7 @@ pub fn between(before: Listing, after: Listing, layout: Layout, first: Id? = non
   }
 
   prove every update in updates {
-    update.action is :remove or after.admitted.tenants.has(update.tenant.id)
+    update.action is :remove or after.admitted.tenants.get(update.tenant.id) == update.tenant
   }
 
   var bytes = List<u8>()
