@@ -135,7 +135,11 @@ for new, first, place in [
 check_refused((f'"U,T{n},{n}' for n in range(TENANTS)), range(2, TENANTS + 2))
 check_refused((f"U,T{n},{n // 2}" for n in range(TENANTS)), range(3, TENANTS + 2, 2))
 check_refused((f"U,T{n},#{n}" for n in range(TENANTS)), range(2, TENANTS + 2))
+check_refused((f"U,#{n},{n}" for n in range(TENANTS)), range(2, TENANTS + 2))
+check_refused((f'",T{n},{n}\n",T{n},{n}' for n in range(TENANTS)), range(2, 2 * TENANTS + 2, 2))
+check_refused([*(f"U,T{n},{n}" for n in range(TENANTS)), "\0", "\0"], [TENANTS + 2])
 
+assert check({}, start, "--empty-old") == TENANTS, "a first load"
 assert check(start, {}, "--leavers", str(TENANTS)) == TENANTS, "everyone leaves"
 *named, count, advice = refusal([])
 assert [message.split()[3] for message in named] == list(start)
@@ -154,3 +158,9 @@ with open("new.csv", "w") as file:
     file.write("unit,tenant,code,state\n")
     file.writelines(f"U{n},T0,7,paid\n" for n in reversed(range(TENANTS)))
 play(held, {"T0": (7, "U0")}, "--leavers", str(TENANTS - 1))
+
+with open("layout", "w") as layout:
+    layout.write(LAYOUT + "shortest 6\n")
+
+write_roster("old.csv", start)
+check_refused((f"U,T{n},{n}" for n in range(TENANTS)), range(2, 100_000 + 2))
