@@ -9,8 +9,6 @@ proof fn one_more(done: [Update], update: Update, before: Roster, after: Roster)
       and is_accepted(gate_after(before, done), update)
       and is_on_course(gate_after(before, done), after, update)
       and shares_no_code(gate_after(before, done + [update])))
-
-  prove every at in 0..=done.size { (done + [update])[..at] == done[..at] }
 }
 
 proof fn entries_are_old_or_new(updates: [Update], before: Roster, after: Roster) {
@@ -87,11 +85,9 @@ proof fn sending_rest(
 
   if updates.last() is some(last) {
     earlier = updates[..updates.size - 1]
-    one_more(earlier, last, before, after)
     sending_rest(chain, front, earlier, before, after)
     if not chain.has(last.tenant.id) {
       done = front + records_not_for(chain, earlier)
-      entries_are_old_or_new(updates, before, after)
       prove every id: Id {
         gate_after(before, done + [last]).get(id)
           == if chain.has(id) { after.tenants.get(id) } else { gate_after(before, updates).get(id) }
@@ -118,9 +114,4 @@ proof fn filtering_by_set(chain: Set<Id>, updates: [Update]) {
 
   ids = chain.keys()
   filter_same(updates, update => chain.has(update.tenant.id), update => ids.has(update.tenant.id))
-  filter_same(
-    updates,
-    update => not chain.has(update.tenant.id),
-    update => not ids.has(update.tenant.id),
-  )
 }
