@@ -24,6 +24,10 @@ command line, a file that can't be read or an `--out` that can't be looked up, a
 output fails. Only send the update file after 0. After 1 or 2, one from an earlier run is still
 there, unchanged, and after 3 it may be that one or the new one.
 
+**Send each file before its NEW is used as OLD.** The next run takes OLD to be what the controller
+holds, and replaces the earlier file without a warning. If that was never sent, its removes are
+lost, and two tenants can end up with one code.
+
 ## A first load
 An OLD with no tenants stops the run, whatever NEW has, since that's also how one looks that has
 lost its rows or its line breaks. If the controller really holds nobody, give `--empty-old`. OLD
@@ -59,7 +63,8 @@ and the controller ends with the same entries as it would without the option.
   circle, all of it goes first, so that whoever is removed is added back as soon as usual. The last
   line is then like `tenant 00106 has to wait for their new code, and gets it in record 2`.
 - If they're in either roster but get no record, the file is the same as without the option, and the
-  last line is `tenant 00103 has no record`.
+  last line is `tenant 00103 has no record`. **That doesn't mean that they can get in,** since one
+  who's still suspended gets the same line.
 - If they're in neither roster, or the ID can't fit its field, nothing is written, and it exits
   with 1. That's judged only once the layout, both rosters and the leavers have passed.
 - A blank ID, or a second `--first`, is a wrong command line.
@@ -106,6 +111,9 @@ comment. [example/layout.txt](example/layout.txt) is a whole one.
 Write `space` for a padding or a marker that's a space. The fields `action`, `tenant` and `code` are
 required, and fields can't overlap. The value of a `status`, an `allow` or a `deny` is the rest of
 its line, trimmed. It's printable ASCII, and can't be blank.
+
+**A field that's added to the layout isn't sent for unchanged tenants.** Both rosters are read with
+the same layout, so a tenant who's the same in both gets no record.
 
 ## Zero bytes
 A broken copy can leave zero bytes in place of lines. So a roster or a layout that has one anywhere,
@@ -161,6 +169,11 @@ There are two limits:
   they left. The code that they hold can be given to somebody else.
 - **A value that's damaged but still valid,** such as a code that has lost a digit and still has a
   line break after it.
+- **A leftover that looks like a code or an id.** `shortest` counts the characters that were typed,
+  so `0000` passes `shortest 4`, and so does the footer `Total,1200,,,`. An id such as `N/A` or
+  `//102` is a new tenant, whose code works.
+- **An OLD that has lost all its rows, if you give `--empty-old`.** Everyone in NEW is added, and
+  nobody is removed. So give it only when the controller holds nobody.
 - **Rows with only a CR between them, inside stray quotes.** A CR alone isn't a line break. It stops
   the run outside quotes, but inside them it's part of the cell.
 - **Lines lost from the end of the layout.** If its `status`, `allow` and `deny` lines are all lost,
@@ -192,7 +205,7 @@ listed just above, which can still lock a tenant out or give one code to two.
 - The layout has the length, the ending, the markers and the fields that its file's lines give, and
   no other field. Its fields don't overlap, and its markers differ. Its length is at most 10000, and
   its keys are those of the `keys` line, or else the digits. Its units, its status column and what
-  it allows and denies are just what its lines say, and so is its shortest code, which is otherwise 1.
+  it allows and denies are just what its lines say. So is `shortest`, which is 1 without its line.
 
 **The order of the records**
 - After every record, no code belongs to two tenants, and after the last the controller holds
@@ -225,6 +238,8 @@ listed just above, which can still lock a tenant out or give one code to two.
   fit.
 - Each add and change that's saved has a code that's made of the keypad's keys, and then padded. The
   padding needn't be a key.
+- Each add and change that's saved has the values of a row of NEW whose code has at least `shortest`
+  characters, and whose id doesn't start with `#`.
 - With a valid command line, it exits with 0 exactly when the save succeeded, and with 1 or 2
   exactly when it didn't try to save.
 
