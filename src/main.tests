@@ -11,31 +11,44 @@ const new_text = "tenant,code,name\n1,22,Ann\n2,11,Bo\n4,44,Di\n5,33,Ed\n"
 const command = "old.csv new.csv layout --out out"
 const several_lines = "the row runs over several lines, so remove its stray quotes or line breaks"
 
-fn command_for(is_old_empty: Bool) -> Text {
-  if is_old_empty { "{command} --empty-old" } else { command }
-}
-
+// Plays the scene on a machine that has `old_text`, `new_text` and `layout_text` as its inputs.
 fn with_tool(scene: fn()) {
   files: [(Str, [u8])] = [("old.csv", old_text), ("new.csv", new_text), ("layout", layout_text)]
   scenarios.run(main, autostart: false, files: files, scene)
 }
 
-fn refusal(message: Str) -> CommandResult {
-  CommandResult {
-    exit_code: 1,
-    stderr: "gate-update: {message}\ngate-update: nothing was written\n",
-  }
+// Runs the command on the files as they are.
+fn run_tool(options: Str = "") -> CommandResult { run_command("{command} {options}") }
+
+// Replaces all three inputs, and runs the command.
+fn run_on(old_csv: [u8], new_csv: [u8], layout: [u8], options: Str = "") -> CommandResult {
+  write_file("old.csv", old_csv)
+  write_file("new.csv", new_csv)
+  write_file("layout", layout)
+  run_tool(options)
+}
+
+fn printed(messages: [Text]) -> Text { messages.map(each => "gate-update: {each}\n").join("") }
+
+// A run that writes the file, and prints this summary.
+fn success(summary: [Text]) -> CommandResult { CommandResult { stderr: printed(summary) } }
+
+// A run that stops for these mistakes in its input.
+fn refusal(mistakes: [Text]) -> CommandResult {
+  CommandResult { exit_code: 1, stderr: printed(mistakes) + printed(["nothing was written"]) }
+}
+
+// The update file that has these records, each filled out with spaces.
+fn file_of(records: [Str], length: Size, ending: Str = "\n") -> Text {
+  records.map(record => record.pad_end(length) + ending).join("")
 }
 
 test "writes the update file" with scenarios {
   with_tool(() => {
-    expect run_command(command) == CommandResult {
-      stderr: """
-        gate-update: wrote 5 records (2 adds, 1 change, 2 removes)
-        gate-update: tenant 001 is removed and added back, to break a circle of codes
-
-        """,
-    }
+    expect run_tool() == success([
+      "wrote 5 records (2 adds, 1 change, 2 removes)",
+      "tenant 001 is removed and added back, to break a circle of codes",
+    ])
 
     expect read_file("out") == """
       D003 0033 Cy....
@@ -52,7 +65,7 @@ test "equal rosters replace an earlier file with an empty one" with scenarios {
   with_tool(() => {
     write_file("out", "earlier")
     expect run_command("old.csv old.csv layout -o out")
-      == CommandResult { stderr: "gate-update: wrote 0 records (0 adds, 0 changes, 0 removes)\n" }
+      == success(["wrote 0 records (0 adds, 0 changes, 0 removes)"])
     expect read_file("out") == ""
   })
 }
@@ -67,7 +80,7 @@ test "a duplicated code or a wide value in either roster stops the run" with sce
   with_tool(() => {
     if earlier is some(text) { write_file("out", text) }
     write_file(name, "tenant,code,name\n4,44,Di\n{row}\n")
-    expect run_command(command) == refusal("{name}:3: {message}")
+    expect run_tool() == refusal(["{name}:3: {message}"])
     expect read_file("out") == earlier
   })
 }
@@ -77,7 +90,7 @@ test "two ditto marks in either roster stop the run, and don't hide a tenant" wi
   header = each("tenant,code,note,name", "tenant,code,name,note")
   with_tool(() => {
     write_file(name, "{header}\n1,1,x,Ann\n2,2,x,\"\n3,3,x,\"\n")
-    expect run_command(command) == refusal("{name}:3: {several_lines}")
+    expect run_tool() == refusal(["{name}:3: {several_lines}"])
     expect read_file("out") is none
   })
 }
@@ -86,7 +99,7 @@ test "a second header isn't sent as a tenant" with scenarios {
   with_tool(() => {
     write_file("layout", layout_text.replace("length 16", "length 22").replace("2-4", "17-22"))
     write_file("new.csv", old_text + "tenant,code,name\n5,55,Ed\n")
-    expect run_command(command) == refusal("new.csv:6: this row is a second header")
+    expect run_tool() == refusal(["new.csv:6: this row is a second header"])
     expect read_file("out") is none
   })
 }
@@ -95,10 +108,9 @@ test "an accent in an older encoding matters only in a column that's used" with 
   accent: [u8] = [0xe9]
   with_tool(() => {
     write_file("new.csv", concat(["tenant,code,name,note\n1,11,Jos", accent, ",\n"]))
-    expect run_command(command)
-      == refusal("new.csv:2: the name has a character that isn't printable ASCII")
+    expect run_tool() == refusal(["new.csv:2: the name has a character that isn't printable ASCII"])
     write_file("new.csv", concat(["tenant,code,name,note\n1,11,Ann,caf", accent, "\n"]))
-    expect run_command("{command} --leavers 3").exit_code == 0
+    expect run_tool("--leavers 3").exit_code == 0
     expect read_file("out") == "D002 0022 Bo....\nD003 0033 Cy....\nD004 0044 Di....\n"
   })
 }
@@ -107,24 +119,23 @@ test "headings in an older encoding aren't mistaken for each other" with scenari
   headings: [u8] = [0xc8, 0xec, 0xff, ',', 0xc4, 0xee, 0xec]  // Two words in Windows-1251.
   with_tool(() => {
     write_file("new.csv", concat(["tenant,code,name,", headings, "\n1,11,Ann,a,b\n"]))
-    expect run_command("{command} --leavers 3").exit_code == 0
+    expect run_tool("--leavers 3").exit_code == 0
     expect read_file("out") == "D002 0022 Bo....\nD003 0033 Cy....\nD004 0044 Di....\n"
   })
 }
 
-// Runs with a layout whose fourth field has this name, and rosters whose third column has that one.
-fn run_with_names(field_name: [u8], heading: [u8]) -> CommandResult {
-  write_file("layout", layout_text.bytes.replace("field name", concat(["field ", field_name])))
-  write_file("old.csv", concat(["tenant,code,", heading, "\n"]))
-  write_file("new.csv", concat(["tenant,code,", heading, "\n1,11,Ann\n"]))
-  run_command("{command} --empty-old")
+fn layout_with_field(name: [u8]) -> List<u8> {
+  layout_text.bytes.replace("field name", concat(["field ", name]))
 }
 
 test "a field's name in an older encoding stops the run" with scenarios {
+  // These are "name" and "house" in Russian, in Windows-1251.
+  layout = layout_with_field([0xc8, 0xec, 0xff])
+  header = concat(["tenant,code,", [0xc4, 0xee, 0xec], "\n"])
   with_tool(() => {
-    // These are "name" and "house" in Russian, in Windows-1251.
-    expect run_with_names([0xc8, 0xec, 0xff], [0xc4, 0xee, 0xec])
-      == refusal("layout:11: the field's name isn't UTF-8, so save the layout and rosters as that")
+    expect run_on(header, concat([header, "1,11,Ann\n"]), layout, "--empty-old") == refusal([
+      "layout:11: the field's name isn't UTF-8, so save the layout and rosters as that",
+    ])
     expect read_file("out") is none
   })
 }
@@ -140,8 +151,11 @@ test "a field is filled only from a column of its own name" (seed: u64) with sce
   field_name = random_name(edit rng)
   heading = random_name(edit rng)
   is_match = field_name.utf8() is not none and field_name.equals_no_case_ascii(heading)
+  layout = layout_with_field(field_name)
+  header = concat(["tenant,code,", heading, "\n"])
   with_tool(() => {
-    expect run_with_names(field_name, heading).exit_code == if is_match { 0 } else { 1 }
+    result = run_on(header, concat([header, "1,11,Ann\n"]), layout, "--empty-old")
+    expect result.exit_code == if is_match { 0 } else { 1 }
   })
 }
 
@@ -149,18 +163,13 @@ test "a new roster that's cut off after its first tenant stops the run" with sce
   with_tool(() => {
     write_file("out", "earlier")
     write_file("new.csv", "tenant,code,name\n1,11,Ann\n")
-    expect run_command(command) == CommandResult {
-      exit_code: 1,
-      stderr: """
-        gate-update: new.csv: tenant 002 is no longer listed
-        gate-update: new.csv: tenant 003 is no longer listed
-        gate-update: new.csv: tenant 004 is no longer listed
-        gate-update: new.csv: 3 of 4 tenants would leave, so rows may have been lost
-        gate-update: new.csv: if it's whole, run again with --leavers 3
-        gate-update: nothing was written
-
-        """,
-    }
+    expect run_tool() == refusal([
+      "new.csv: tenant 002 is no longer listed",
+      "new.csv: tenant 003 is no longer listed",
+      "new.csv: tenant 004 is no longer listed",
+      "new.csv: 3 of 4 tenants would leave, so rows may have been lost",
+      "new.csv: if it's whole, run again with --leavers 3",
+    ])
 
     expect read_file("out") == "earlier"
   })
@@ -179,11 +188,11 @@ test "lost rows get through only if they're few, or were counted" (seed: u64) wi
   rng.shuffle(edit listed)
   new_rows = List.filled_by(listed.size, at => "{listed[at].zero_pad(3)},{codes[at]},\n")
   given: Int? = if rng.below(2) == 0 { none } else { [lost, rng.below(6)][rng.below(2)] }
+  var options = if total == 0 { "--empty-old" } else { "" }
+  if given is some(count) { options.add(" --leavers {count}") }
+  header = "tenant,code,name\n"
   with_tool(() => {
-    write_file("old.csv", "tenant,code,name\n" + old_rows.join(""))
-    write_file("new.csv", "tenant,code,name\n" + new_rows.join(""))
-    usual = command_for(is_old_empty: total == 0)
-    result = run_command(if given is some(count) { "{usual} --leavers {count}" } else { usual })
+    result = run_on(header + old_rows.join(""), header + new_rows.join(""), layout_text, options)
     is_allowed = if given is none { lost <= max(2, total / 10) } else { given == lost }
     expect result.exit_code == if is_allowed { 0 } else { 1 }
     expect (read_file("out") is not none) == is_allowed
@@ -197,20 +206,20 @@ test "lost rows get through only if they're few, or were counted" (seed: u64) wi
 test "--leavers takes any whole number, and nothing else" with scenarios {
   with_tool(() => {
     for word in ["", "=", " -1", " -0", " +1", " 1.0", " 1e0", " 0x1", " 1_0", " one"] {
-      expect run_command("{command} --leavers{word}").exit_code == 2
+      expect run_tool("--leavers{word}").exit_code == 2
     }
 
-    expect run_command("{command} --leavers 18446744073709551617").exit_code == 1
+    expect run_tool("--leavers 18446744073709551617").exit_code == 1
     expect read_file("out") is none
-    expect run_command("{command} --leavers 01").exit_code == 0
+    expect run_tool("--leavers 01").exit_code == 0
   })
 }
 
 test "leavers aren't counted while a roster has a bad row" with scenarios {
-  option = each("", " --leavers 0", " --leavers 3")
+  option = each("", "--leavers 0", "--leavers 3")
   with_tool(() => {
     write_file("new.csv", "tenant,code,name\n1,,Ann\n")
-    expect run_command(command + option) == refusal("new.csv:2: the code is blank")
+    expect run_tool(option) == refusal(["new.csv:2: the code is blank"])
   })
 }
 
@@ -218,8 +227,8 @@ test "a roster that's cut off inside its last code stops the run" with scenarios
   name = each("old.csv", "new.csv")
   with_tool(() => {
     write_file(name, "tenant,name,code\n1,Ann,11\n2,Bo,2")
-    expect run_command(command)
-      == refusal("{name}:3: the file may be cut short, so end it with a line break if it's whole")
+    expect run_tool()
+      == refusal(["{name}:3: the file may be cut short, so end it with a line break if it's whole"])
     expect read_file("out") is none
   })
 }
@@ -229,8 +238,7 @@ test "what a spreadsheet leaves in a damaged cell isn't sent as a code" with sce
   with_tool(() => {
     write_file("layout", layout_text.replace("length 16", "length 22").replace("6-9", "17-22"))
     write_file("new.csv", old_text.replace("22", code))
-    expect run_command(command)
-      == refusal("new.csv:3: the code has a character that isn't on the keypad")
+    expect run_tool() == refusal(["new.csv:3: the code has a character that isn't on the keypad"])
     expect read_file("out") is none
   })
 }
@@ -247,16 +255,18 @@ test "a new code gets through just if the keypad can type it" (seed: u64) with s
 
   row = "1,\" {code.replace("\"", "\"\"")} \",Ann\n"
   old_row: Str = ["", row[..], "1,?!,Ann\n"][rng.below(3)]
+  options = if old_row == "" { "--empty-old" } else { "" }
+  layout = if keys == "0123456789" { layout_text } else { "{layout_text}\nkeys {keys}" }
+  can_type = not code.is_blank() and code.trim().bytes.all(byte => keys.bytes.has(byte))
   with_tool(() => {
-    if keys != "0123456789" { write_file("layout", "{layout_text}\nkeys {keys}") }
-    write_file("old.csv", "tenant,code,name\n{old_row}")
-    write_file("new.csv", "tenant,code,name\n{row}")
-    can_type = not code.is_blank() and code.trim().bytes.all(byte => keys.bytes.has(byte))
-    result = run_command(command_for(is_old_empty: old_row == ""))
+    result = run_on("tenant,code,name\n{old_row}", "tenant,code,name\n{row}", layout, options)
     expect result.exit_code == if can_type { 0 } else { 1 }
     expect (read_file("out") is not none) == can_type
   })
 }
+
+const codes_header = "tenant,code\n"
+const codes_layout = layout_with("length 14")
 
 // Gives tenant 101 the code 500001, and so on.
 fn numbered_rows(first: Int, last: Int) -> Text {
@@ -265,103 +275,103 @@ fn numbered_rows(first: Int, last: Int) -> Text {
   rows
 }
 
-test "a controller that has only ids and codes, on each side of each limit" with scenarios {
-  (head, five) = ("tenant,code\n", numbered_rows(1, 5))
-  (whole, damaged) = ("101,234200\n102,481516\n", "101,#N/A\n102,4.8E+5\n")
-  swapped = "101,500002\n102,500001\n{numbered_rows(3, 27)}"
+fn numbered_roster(size: Int) -> Text { codes_header + numbered_rows(1, size) }
+
+test "three leavers are too many of 29 tenants, but not of 30" with scenarios {
+  swapped = "{codes_header}101,500002\n102,500001\n{numbered_rows(3, 27)}"
   with_tool(() => {
-    expect_run(numbered_rows(1, 29), head + numbered_rows(1, 26), 1, "3 of 29 tenants")
-    expect_run(
-      numbered_rows(1, 30),
-      head + swapped,
-      0,
+    expect run_on(numbered_roster(29), numbered_roster(26), codes_layout) == refusal([
+      "new.csv: tenant 00127 is no longer listed",
+      "new.csv: tenant 00128 is no longer listed",
+      "new.csv: tenant 00129 is no longer listed",
+      "new.csv: 3 of 29 tenants would leave, so rows may have been lost",
+      "new.csv: if it's whole, run again with --leavers 3",
+    ])
+    expect run_on(numbered_roster(30), swapped, codes_layout) == success([
       "wrote 6 records (1 add, 1 change, 4 removes)",
-    )
-    expect_run(
-      five,
-      "tenant,code,note\n101,500001,paid",
-      0,
-      "wrote 4 records (0 adds, 0 changes, 4 removes)",
-      " --leavers 4",
-    )
-    expect_run(five, head + numbered_rows(1, 4), 1, "--leavers 1", " --leavers 2")
-    expect_run(whole, "{head}101,234200\n102,48", 1, "cut short")
-    expect_run(whole, head + damaged, 1, "keypad")
-    expect_run(
-      damaged,
-      "{head}101,12AB\n",
-      0,
-      "wrote 2 records (0 adds, 1 change, 1 remove)",
-      settings: "length 10000\nkeys 0123456789ABCD",
-    )
-    expect_run(
-      numbered_rows(1, 1),
-      head + numbered_rows(1, 2),
-      1,
-      "10000",
-      settings: "length 10001",
-    )
+      "tenant 00101 is removed and added back, to break a circle of codes",
+    ])
   })
 }
 
-fn expect_run(
-  old_rows: Str,
-  new_file: Str,
-  exit_code: Int,
-  message: Str,
-  option: Str = "",
-  settings: Str = "length 14",
-) {
-  write_file("old.csv", "tenant,code\n{old_rows}")
-  write_file("new.csv", new_file)
-  write_layout(settings)
-  result = run_command(command + option)
-  expect result.exit_code == exit_code and result.stdout == "" and result.stderr.contains(message)
+test "the right --leavers lets many leave, and a wrong one stops even one" with scenarios {
+  five = numbered_roster(5)
+  with_tool(() => {
+    expect run_on(five, "tenant,code,note\n101,500001,paid", codes_layout, "--leavers 4")
+      == success(["wrote 4 records (0 adds, 0 changes, 4 removes)"])
+    expect run_on(five, numbered_roster(4), codes_layout, "--leavers 2") == refusal([
+      "new.csv: tenant 00105 is no longer listed",
+      "new.csv: 1 of 5 tenants would leave, which isn't the number given",
+      "new.csv: if it's whole, run again with --leavers 1",
+    ])
+  })
 }
 
-fn write_layout(settings: Str) {
-  write_file(
-    "layout",
+const two_codes = "{codes_header}101,234200\n102,481516\n"
+
+test "a code that's cut off isn't sent as a change" with scenarios {
+  with_tool(() => {
+    expect run_on(two_codes, "{codes_header}101,234200\n102,48", codes_layout) == refusal([
+      "new.csv:3: the file may be cut short, so end it with a line break if it's whole",
+    ])
+  })
+}
+
+test "codes that aren't on the keypad stop the run in NEW, and can be mended in OLD"
+    with scenarios {
+  damaged = "{codes_header}101,#N/A\n102,4.8E+5\n"
+  off_keypad = "the code has a character that isn't on the keypad"
+  with_letters = layout_with("length 10000\nkeys 0123456789ABCD")
+  with_tool(() => {
+    expect run_on(two_codes, damaged, codes_layout)
+      == refusal(["new.csv:2: {off_keypad}", "new.csv:3: {off_keypad}"])
+    expect run_on(damaged, "{codes_header}101,12AB\n", with_letters)
+      == success(["wrote 2 records (0 adds, 1 change, 1 remove)"])
+  })
+}
+
+test "a record may have 10000 columns, and no more" with scenarios {
+  (one, two) = (numbered_roster(1), numbered_roster(2))
+  with_tool(() => {
+    expect run_on(one, two, layout_with("length 10000"))
+      == success(["wrote 1 record (1 add, 0 changes, 0 removes)"])
+    expect run_on(one, two, layout_with("length 10001"))
+      == refusal([`layout:1: expected a number from 1 to 10000, but found "10001"`])
+  })
+}
+
+// A layout that has only the required fields. `settings` has to give its length.
+fn layout_with(settings: Str) -> Text {
+  """
+    {settings}
+    ending lf
+    marker add A
+    marker change C
+    marker remove D
+    field action 1-1 left space
+    field tenant 3-7 right 0
+    field code 9-14 right 0
     """
-      {settings}
-      ending lf
-      marker add A
-      marker change C
-      marker remove D
-      field action 1-1 left space
-      field tenant 3-7 right 0
-      field code 9-14 right 0
-      """,
-  )
 }
 
 const unit_field = "field unit 16-19 left space"
-const by_unit_and_status = "length 19\n{unit_field}\nunits unit\n{status_lines}"
+const export_layout = layout_with("length 19\n{unit_field}\nunits unit\n{status_lines}")
 
-// Runs on rosters as the office exports them, with a row for each unit.
-fn run_on_export(
-  old_rows: Str,
-  new_rows: Str,
-  settings: Str = by_unit_and_status,
-  options: Str = "",
-) -> CommandResult {
-  write_file("old.csv", "tenant,code,unit,account status\n{old_rows}")
-  write_file("new.csv", "tenant,code,unit,account status\n{new_rows}")
-  write_layout(settings)
-  run_command("{command} {options}")
-}
-
-fn success(lines: [Str]) -> CommandResult {
-  CommandResult { stderr: lines.map(line => "gate-update: {line}\n").join("") }
-}
+// A roster as the office exports it, with a row for each unit.
+fn export_of(rows: Str) -> Text { "tenant,code,unit,account status\n{rows}" }
 
 test "one unit in lien suspends its tenant, and one who has paid is restored" with scenarios {
   with_tool(() => {
-    expect run_on_export(
-      "101,481516,A7,current\n102,234200,A3,current\n101,481516,A10,current\n"
-        + "102,234200,A2,current\n103,907711,B7,overdue\n",
-      "101,481516,A7,current\n102,234200,A2,current\n102,234200,A3,In Lien\n"
-        + "103,907700,B7,current\n",
+    expect run_on(
+      export_of(
+        "101,481516,A7,current\n102,234200,A3,current\n101,481516,A10,current\n"
+          + "102,234200,A2,current\n103,907711,B7,overdue\n"
+      ),
+      export_of(
+        "101,481516,A7,current\n102,234200,A2,current\n102,234200,A3,In Lien\n"
+          + "103,907700,B7,current\n"
+      ),
+      export_layout,
     )
       == success([
         "wrote 3 records (1 add, 1 change, 1 remove)",
@@ -374,12 +384,16 @@ test "one unit in lien suspends its tenant, and one who has paid is restored" wi
 
 test "any number may be suspended, with no units line" with scenarios {
   with_tool(() => {
-    expect run_on_export(
-      "101,500001,A1,current\n102,500002,A2,current\n103,500003,A3,current\n"
-        + "104,500004,A4,current\n105,500005,A5,current\n",
-      "101,500002,A1,overdue\n102,500001,A2,current\n103,500003,A3,overdue\n"
-        + "104,500004,A4,overdue\n105,500005,A5,OVERDUE\n",
-      "length 19\n{unit_field}\n{status_lines}",
+    expect run_on(
+      export_of(
+        "101,500001,A1,current\n102,500002,A2,current\n103,500003,A3,current\n"
+          + "104,500004,A4,current\n105,500005,A5,current\n"
+      ),
+      export_of(
+        "101,500002,A1,overdue\n102,500001,A2,current\n103,500003,A3,overdue\n"
+          + "104,500004,A4,overdue\n105,500005,A5,OVERDUE\n"
+      ),
+      layout_with("length 19\n{unit_field}\n{status_lines}"),
     )
       == success([
         "wrote 5 records (0 adds, 1 change, 4 removes)",
@@ -393,9 +407,14 @@ test "any number may be suspended, with no units line" with scenarios {
 
 test "rows that move, and tenants who stay off the controller, need no record" with scenarios {
   with_tool(() => {
-    expect run_on_export(
-      "101,500001,A1,current\n101,500001,B1,current\n102,500002,A2,overdue\n103,500003,A3,in lien\n",
-      "0101,500001,B1,current\n102,500009,A2,in lien\n104,500004,A4,overdue\n101,500001,A1,current\n",
+    expect run_on(
+      export_of(
+        "101,500001,A1,current\n101,500001,B1,current\n102,500002,A2,overdue\n103,500003,A3,in lien\n"
+      ),
+      export_of(
+        "0101,500001,B1,current\n102,500009,A2,in lien\n104,500004,A4,overdue\n101,500001,A1,current\n"
+      ),
+      export_layout,
     ) == success(["wrote 0 records (0 adds, 0 changes, 0 removes)", "tenant 00104 is suspended"])
     expect read_file("out") == ""
   })
@@ -404,84 +423,95 @@ test "rows that move, and tenants who stay off the controller, need no record" w
 test "a reserved code, rows that differ and a bad status each stop the run" with scenarios {
   (paid, owing) = ("101,500001,A1,current\n", "101,500001,A1,overdue\n")
   with_tool(() => {
-    expect run_on_export(owing, "{owing}102,500001,A2,current\n")
-      == refusal("new.csv:3: the code is the same as on line 2")
-    expect run_on_export(
-      "{paid}101,500001,A2,current\n",
-      "{paid}101,500002,A2,current\n",
-      "length 19\nunits",
-    ) == refusal("new.csv:3: the code differs from the tenant's first row, on line 2")
-    expect run_on_export(paid, "101,500001,A1,auction\n")
-      == refusal("new.csv:2: the row has an unknown status")
-    expect run_on_export("101,500001,A1,auction\n", paid)
-      == refusal("old.csv:2: the row has an unknown status")
-    expect run_on_export(paid, "101,500001,A1,current")
-      == refusal("new.csv:2: the file may be cut short, so end it with a line break if it's whole")
+    expect run_on(export_of(owing), export_of("{owing}102,500001,A2,current\n"), export_layout)
+      == refusal(["new.csv:3: the code is the same as on line 2"])
+    expect run_on(
+      export_of("{paid}101,500001,A2,current\n"),
+      export_of("{paid}101,500002,A2,current\n"),
+      layout_with("length 19\nunits"),
+    ) == refusal(["new.csv:3: the code differs from the tenant's first row, on line 2"])
+    expect run_on(export_of(paid), export_of("101,500001,A1,auction\n"), export_layout)
+      == refusal(["new.csv:2: the row has an unknown status"])
+    expect run_on(export_of("101,500001,A1,auction\n"), export_of(paid), export_layout)
+      == refusal(["old.csv:2: the row has an unknown status"])
+    expect run_on(export_of(paid), export_of("101,500001,A1,current"), export_layout) == refusal([
+      "new.csv:2: the file may be cut short, so end it with a line break if it's whole",
+    ])
     expect read_file("out") is none
   })
 }
 
 test "the rule for leavers counts tenants, suspended or not, and never rows" with scenarios {
   with_tool(() => {
-    result = run_on_export(
-      "101,500001,A1,current\n102,500002,A2,overdue\n102,500002,B2,current\n"
-        + "103,500003,A3,in lien\n104,500004,A4,current\n104,500004,B4,current\n",
-      "101,500001,A1,current\n",
+    result = run_on(
+      export_of(
+        "101,500001,A1,current\n102,500002,A2,overdue\n102,500002,B2,current\n"
+          + "103,500003,A3,in lien\n104,500004,A4,current\n104,500004,B4,current\n"
+      ),
+      export_of("101,500001,A1,current\n"),
+      export_layout,
     )
     expect result.exit_code == 1 and result.stderr.contains(" 3 of 4 tenants ")
-    expect run_command("{command} --leavers 3")
-      == success(["wrote 1 record (0 adds, 0 changes, 1 remove)"])
+    expect run_tool("--leavers 3") == success(["wrote 1 record (0 adds, 0 changes, 1 remove)"])
     expect read_file("out") == "D 00104 500004 A4  \n"
   })
 }
 
-const old_export = "101,481516,A1,current\n102,234200,A2,current\n103,907700,B7,overdue\n"
-  + "104,550132,C1,current\n105,660218,C4,current\n106,713355,C9,overdue\n"
+const old_export = export_of(
+  "101,481516,A1,current\n102,234200,A2,current\n103,907700,B7,overdue\n"
+    + "104,550132,C1,current\n105,660218,C4,current\n106,713355,C9,overdue\n"
+)
 
-const new_export = "101,481516,A7,current\n102,234200,A2,overdue\n103,907700,B7,current\n"
-  + "104,550132,C1,current\n105,660218,C4,in lien\n106,713355,C9,overdue\n"
-
-fn file_of(records: [Str]) -> Text { records.map(record => "{record.pad_end(19)}\n").join("") }
+const new_export = export_of(
+  "101,481516,A7,current\n102,234200,A2,overdue\n103,907700,B7,current\n"
+    + "104,550132,C1,current\n105,660218,C4,in lien\n106,713355,C9,overdue\n"
+)
 
 test "--first moves an add or a remove to the front, or says that there's no record"
     with scenarios {
   (d102, d105) = ("D 00102 234200 A2", "D 00105 660218 C4")
   (c101, a103) = ("C 00101 481516 A7", "A 00103 907700 B7")
   (id, records, line) = each(
-    ("103", file_of([a103, d102, d105, c101]), "tenant 00103 goes first"),
-    ("00105", file_of([d105, d102, c101, a103]), "tenant 00105 goes first"),
-    ("102", file_of([d102, d105, c101, a103]), "tenant 00102 goes first"),
-    ("104", file_of([d102, d105, c101, a103]), "tenant 00104 has no record"),
-    ("106", file_of([d102, d105, c101, a103]), "tenant 00106 has no record"),
+    ("103", [a103, d102, d105, c101], "tenant 00103 goes first"),
+    ("00105", [d105, d102, c101, a103], "tenant 00105 goes first"),
+    ("102", [d102, d105, c101, a103], "tenant 00102 goes first"),
+    ("104", [d102, d105, c101, a103], "tenant 00104 has no record"),
+    ("106", [d102, d105, c101, a103], "tenant 00106 has no record"),
   )
   with_tool(() => {
-    expect run_on_export(old_export, new_export, options: "--first {id}") == success([
+    expect run_on(old_export, new_export, export_layout, "--first {id}") == success([
       "wrote 4 records (1 add, 1 change, 2 removes)",
       "tenant 00102 is suspended",
       "tenant 00103 is restored",
       "tenant 00105 is suspended",
       line,
     ])
-    expect read_file("out") == records
+    expect read_file("out") == file_of(records, 19)
   })
 }
 
 test "--first is trimmed and padded, and puts a change ahead of a leaver" with scenarios {
   with_tool(() => {
-    expect run_on_export(
-      "101,481516,A1,current\n102,234200,A2,current\n104,550132,C1,current\n",
-      "101,481516,A7,current\n104,808080,C1,current\n",
-      options: "--first ' 0104 '",
+    expect run_on(
+      export_of("101,481516,A1,current\n102,234200,A2,current\n104,550132,C1,current\n"),
+      export_of("101,481516,A7,current\n104,808080,C1,current\n"),
+      export_layout,
+      "--first ' 0104 '",
     ) == success(["wrote 3 records (0 adds, 2 changes, 1 remove)", "tenant 00104 goes first"])
     expect read_file("out")
-      == file_of(["C 00104 808080 C1", "D 00102 234200 A2", "C 00101 481516 A7"])
+      == file_of(["C 00104 808080 C1", "D 00102 234200 A2", "C 00101 481516 A7"], 19)
   })
 }
 
 test "--first can name a suspended tenant who's in only one roster" with scenarios {
   id = each("00101", "00102")
   with_tool(() => {
-    result = run_on_export("101,1,A1,overdue\n", "102,2,A2,overdue\n", options: "--first {id}")
+    result = run_on(
+      export_of("101,1,A1,overdue\n"),
+      export_of("102,2,A2,overdue\n"),
+      export_layout,
+      "--first {id}",
+    )
     expect result.exit_code == 0 and result.stderr.ends_with("tenant {id} has no record\n")
   })
 }
@@ -492,7 +522,7 @@ test "--first doesn't give out a code before it's free, and says so" with scenar
   (id, records, number) =
     each(("001", circle + chain, 3), ("002", circle + chain, 2), ("005", chain + circle, 2))
   with_tool(() => {
-    expect run_command("{command} --first {id}") == success([
+    expect run_tool("--first {id}") == success([
       "wrote 5 records (2 adds, 1 change, 2 removes)",
       "tenant 001 is removed and added back, to break a circle of codes",
       "tenant {id} has to wait for their new code, and gets it in record {number}",
@@ -509,25 +539,25 @@ test "an ID that names no tenant stops the run, and isn't shown" with scenarios 
   )
   with_tool(() => {
     write_file("out", "earlier")
-    expect run_on_export(old_export, new_export, options: "--first {id}")
-      == refusal("--first: the ID names no tenant, since {reason}")
+    expect run_on(old_export, new_export, export_layout, "--first {id}")
+      == refusal(["--first: the ID names no tenant, since {reason}"])
     expect read_file("out") == "earlier"
   })
 }
 
 test "the ID is judged only once the layout, the rosters and the leavers pass" with scenarios {
   option = each("--first 107", "--first 1234567")
-  few = "101,481516,A1,current\n103,907700,B7,current\n106,713355,C9,overdue\n"
+  few = export_of("101,481516,A1,current\n103,907700,B7,current\n106,713355,C9,overdue\n")
   with_tool(() => {
-    for (old_rows, new_rows, settings, message) in [
-      (old_export, new_export, "length 0", "layout:1:"),
-      ("101\n", new_export, by_unit_and_status, "old.csv:2:"),
-      (old_export, "101\n", by_unit_and_status, "new.csv:2:"),
-      (old_export, few, by_unit_and_status, "--leavers 3"),
+    for (old_csv, new_csv, layout, message) in [
+      (old_export, new_export, layout_with("length 0"), "layout:1:"),
+      (export_of("101\n"), new_export, export_layout, "old.csv:2:"),
+      (old_export, export_of("101\n"), export_layout, "new.csv:2:"),
+      (old_export, few, export_layout, "--leavers 3"),
     ] {
-      result = run_on_export(old_rows, new_rows, settings, option)
+      result = run_on(old_csv, new_csv, layout, option)
       expect result.exit_code == 1 and result.stderr.contains(message)
-      expect result == run_command(command)
+      expect result == run_tool()
     }
   })
 }
@@ -545,7 +575,7 @@ test "a blank ID or a second --first is a wrong command line" with scenarios {
     " -- --first 1",
   )
   with_tool(() => {
-    result = run_command("{command} --first{option}")
+    result = run_tool("--first{option}")
     expect result.exit_code == 2 and result.stderr.contains("--first")
     expect read_file("out") is none
   })
@@ -560,43 +590,26 @@ test "a file that's named --first isn't a second one" with scenarios {
 
 test "the other options may be repeated, and their last value counts" with scenarios {
   with_tool(() => {
-    expect run_command("{command} -o other --leavers 5 --leavers 1").exit_code == 0
+    expect run_tool("-o other --leavers 5 --leavers 1").exit_code == 0
     expect read_file("out") is none and read_file("other") is not none
   })
 }
 
-const example_layout: [u8] = embed "../example/layout.txt"
+const yard_layout: Str = embed "../example/layout.txt"
 
 const yard_header = "tenant,code,unit,name,note\n"
 const yard = "{yard_header}101,111111,A1,Ada,x\n102,222222,A2,Ben,y\n103,333333,A3,Cy,z\n"
 const next_yard = yard.replace("103", "104")  // A newcomer gets the code of a leaver.
 
-fn write_yard(old_file: Str, new_file: Str, settings: Str = "") {
-  write_file("old.csv", old_file)
-  write_file("new.csv", new_file)
-  write_file("layout", concat([example_layout, settings]))
-}
-
-fn run_on_yard(
-  old_file: Str,
-  new_file: Str,
-  options: Str = "",
-  settings: Str = "",
-) -> CommandResult {
-  write_yard(old_file, new_file, settings)
-  run_command("{command} {options}")
-}
-
-fn yard_file(records: [Str]) -> Text { records.map(record => "{record.pad_end(40)}\r\n").join("") }
-
 test "an address that's dittoed over three columns doesn't hide a tenant" with scenarios {
   (address, dittos) = ("1 Elm St,Troy,12180", `",","`)
   start = "tenant,code,unit,name,street,city,zip\n101,111111,A1,Ada,{address}\n"
   with_tool(() => {
-    expect run_on_yard(
+    expect run_on(
       "{start}102,222222,A2,Ben,{dittos}\n103,333333,A3,Cy,{dittos}\n",
       "{start}102,222222,A2,Ben,{address}\n104,333333,A3,Cy,{address}\n",
-    ) == refusal("old.csv:3: {several_lines}")
+      yard_layout,
+    ) == refusal(["old.csv:3: {several_lines}"])
     expect read_file("out") is none
   })
 }
@@ -604,7 +617,7 @@ test "an address that's dittoed over three columns doesn't hide a tenant" with s
 test "two notes with one quote each don't lock out the tenants between them" with scenarios {
   joined = yard.replace(",x", `,"late, call first`).replace(",z", `,hasp is 3"`)
   with_tool(() => {
-    expect run_on_yard(yard, joined) == refusal("new.csv:2: {several_lines}")
+    expect run_on(yard, joined, yard_layout) == refusal(["new.csv:2: {several_lines}"])
     expect read_file("out") is none
   })
 }
@@ -613,35 +626,47 @@ const no_tenants = "it has no tenants, so if the controller holds none, run agai
 
 test "an old roster whose line breaks became spaces isn't taken for an empty one" with scenarios {
   with_tool(() => {
-    expect run_on_yard(yard.trim().replace("\n", " ") + "\n", next_yard)
-      == refusal("old.csv: {no_tenants}")
+    expect run_on(yard.trim().replace("\n", " ") + "\n", next_yard, yard_layout)
+      == refusal(["old.csv: {no_tenants}"])
     expect read_file("out") is none
   })
 }
 
 test "--empty-old allows a first load" with scenarios {
   with_tool(() => {
-    expect run_on_yard(yard_header, yard.replace(",x", `,"late, hasp is 3"""`), "--empty-old")
-      == success(["wrote 3 records (3 adds, 0 changes, 0 removes)"])
-    expect read_file("out")
-      == yard_file(["A 00101 111111 A1   Ada", "A 00102 222222 A2   Ben", "A 00103 333333 A3   Cy"])
+    expect run_on(
+      yard_header,
+      yard.replace(",x", `,"late, hasp is 3"""`),
+      yard_layout,
+      "--empty-old",
+    ) == success(["wrote 3 records (3 adds, 0 changes, 0 removes)"])
+    expect read_file("out") == file_of(
+      ["A 00101 111111 A1   Ada", "A 00102 222222 A2   Ben", "A 00103 333333 A3   Cy"],
+      40,
+      "\r\n",
+    )
   })
 }
 
 test "an empty old roster needs --empty-old even if the new one is empty too" with scenarios {
   with_tool(() => {
-    expect run_on_yard("{yard_header},,\n", yard_header) == refusal("old.csv: {no_tenants}")
+    expect run_on("{yard_header},,\n", yard_header, yard_layout)
+      == refusal(["old.csv: {no_tenants}"])
     expect read_file("out") is none
-    expect run_command("{command} --empty-old").exit_code == 0 and read_file("out") == ""
+    expect run_tool("--empty-old").exit_code == 0 and read_file("out") == ""
   })
 }
 
 test "an old roster whose only tenant is suspended isn't empty" with scenarios {
   with_tool(() => {
-    expect run_on_export("101,1,A1,overdue\n", "101,1,A1,current\n", options: "--empty-old")
-      == refusal("old.csv: --empty-old was given, but it has 1 tenant")
+    expect run_on(
+      export_of("101,1,A1,overdue\n"),
+      export_of("101,1,A1,current\n"),
+      export_layout,
+      "--empty-old",
+    ) == refusal(["old.csv: --empty-old was given, but it has 1 tenant"])
     expect read_file("out") is none
-    expect run_command(command).exit_code == 0
+    expect run_tool().exit_code == 0
   })
 }
 
@@ -651,10 +676,10 @@ test "--empty-old is judged after the rosters, and before the leavers and --firs
     (yard[..], "--empty-old", "--empty-old was given, but it has 3 tenants"),
   )
   with_tool(() => {
-    expect run_on_yard(old_file, "{yard_header}101,,,,\n", option)
-      == refusal("new.csv:2: the code is blank")
-    expect run_on_yard(old_file, yard, "{option} --leavers 9 --first 999")
-      == refusal("old.csv: {message}")
+    expect run_on(old_file, "{yard_header}101,,,,\n", yard_layout, option)
+      == refusal(["new.csv:2: the code is blank"])
+    expect run_on(old_file, yard, yard_layout, "{option} --leavers 9 --first 999")
+      == refusal(["old.csv: {message}"])
   })
 }
 
@@ -662,8 +687,11 @@ const zero_byte = "the file has a zero byte, so it's damaged or has to be saved 
 
 test "zero bytes in place of a row don't hide its tenant" with scenarios {
   with_tool(() => {
-    expect run_on_yard(yard.replace("\n103,333333,A3,Cy,z\n", "\u{0}".repeat(20)), next_yard)
-      == refusal("old.csv:3: {zero_byte}")
+    expect run_on(
+      yard.replace("\n103,333333,A3,Cy,z\n", "\u{0}".repeat(20)),
+      next_yard,
+      yard_layout,
+    ) == refusal(["old.csv:3: {zero_byte}"])
     expect read_file("out") is none
   })
 }
@@ -671,7 +699,8 @@ test "zero bytes in place of a row don't hide its tenant" with scenarios {
 test "zero bytes after a layout's comment don't hide its status lines" with scenarios {
   settings = "length 19\n# Who gets in:" + "\u{0}".repeat(status_lines.size)
   with_tool(() => {
-    expect run_on_export(old_export, new_export, settings) == refusal("layout:2: {zero_byte}")
+    expect run_on(old_export, new_export, layout_with(settings))
+      == refusal(["layout:2: {zero_byte}"])
     expect read_file("out") is none
   })
 }
@@ -679,8 +708,9 @@ test "zero bytes after a layout's comment don't hide its status lines" with scen
 // The zero bytes may come after a bad line, a byte that isn't UTF-8 or a cell of two lines.
 test "zero bytes anywhere get one message, with the first one's line" (seed: u64) with scenarios {
   var rng = random.new(seed)
-  name = ["old.csv", "new.csv", "layout"][rng.below(3)]
-  whole = if name == "layout" { example_layout } else { yard.bytes }
+  damaged = rng.below(3)
+  name = ["old.csv", "new.csv", "layout"][damaged]
+  whole = if name == "layout" { yard_layout.bytes } else { yard.bytes }
   var bytes = copy whole
   if rng.below(3) == 0 { bytes = concat(["\"a\nb\",", [0xe9], "\n", whole]) }
   start = rng.below(bytes.size)
@@ -689,10 +719,10 @@ test "zero bytes anywhere get one message, with the first one's line" (seed: u64
   }
 
   line = bytes[..start].split('\n').count()
+  var files = [copy yard.bytes, copy next_yard.bytes, copy yard_layout.bytes]
+  files[damaged] = bytes
   with_tool(() => {
-    write_yard(yard, next_yard)
-    write_file(name, bytes)
-    expect run_command(command) == refusal("{name}:{line}: {zero_byte}")
+    expect run_on(files[0], files[1], files[2]) == refusal(["{name}:{line}: {zero_byte}"])
     expect read_file("out") is none
   })
 }
@@ -700,18 +730,20 @@ test "zero bytes anywhere get one message, with the first one's line" (seed: u64
 test "a row that's commented out isn't sent as another tenant" with scenarios {
   id = each("#102", "#N/A")
   with_tool(() => {
-    expect run_on_yard(yard, yard.replace("102", id))
-      == refusal("new.csv:3: the tenant starts with #")
+    expect run_on(yard, yard.replace("102", id), yard_layout)
+      == refusal(["new.csv:3: the tenant starts with #"])
     expect read_file("out") is none
   })
 }
+
+const with_shortest = "{yard_layout}shortest 4\n"
 
 test "a footer and a lookup's 0 aren't sent as codes" with scenarios {
   leftovers = yard.replace("222222", "0") + "Total,3,,,\n"
   too_short = "the code is too short (it needs at least 4 characters)"
   with_tool(() => {
-    expect run_on_yard(yard, leftovers, settings: "shortest 4\n")
-      == refusal("new.csv:3: {too_short}\ngate-update: new.csv:5: {too_short}")
+    expect run_on(yard, leftovers, with_shortest)
+      == refusal(["new.csv:3: {too_short}", "new.csv:5: {too_short}"])
     expect read_file("out") is none
   })
 }
@@ -719,13 +751,13 @@ test "a footer and a lookup's 0 aren't sent as codes" with scenarios {
 test "a short code and a broken id in the old roster can be mended" with scenarios {
   damaged = yard.replace("111111", "0").replace("102", "#N/A")
   with_tool(() => {
-    expect run_on_yard(damaged, yard.replace("111111", "1234"), settings: "shortest 4\n")
+    expect run_on(damaged, yard.replace("111111", "1234"), with_shortest)
       == success(["wrote 3 records (1 add, 1 change, 1 remove)"])
-    expect read_file("out") == yard_file([
-      "D 0#N/A 222222 A2   Ben",
-      "C 00101 001234 A1   Ada",
-      "A 00102 222222 A2   Ben",
-    ])
+    expect read_file("out") == file_of(
+      ["D 0#N/A 222222 A2   Ben", "C 00101 001234 A1   Ada", "A 00102 222222 A2   Ben"],
+      40,
+      "\r\n",
+    )
   })
 }
 
@@ -735,7 +767,7 @@ test "a short code or a broken id stops the run even if it hasn't changed" with 
     (yard.replace("101", "#101"), "starts with #"),
   )
   with_tool(() => {
-    result = run_on_yard(damaged, damaged, settings: "shortest 4\n")
+    result = run_on(damaged, damaged, with_shortest)
     expect result.exit_code == 1 and result.stderr.contains(message)
   })
 }
@@ -743,7 +775,7 @@ test "a short code or a broken id stops the run even if it hasn't changed" with 
 test "a bad layout stops the run" with scenarios {
   with_tool(() => {
     write_file("layout", layout_text.replace("2-4", "2-6"))
-    expect run_command(command) == refusal("layout: fields tenant and code overlap")
+    expect run_tool() == refusal(["layout: fields tenant and code overlap"])
     expect read_file("out") is none
   })
 }
@@ -791,33 +823,30 @@ fn check_against_model(edit rng: random.Rng, format: model.Format) {
   before = model.random_roster(edit rng, format, is_new: false)
   after = model.random_roster(edit rng, format, is_new: true)
   first = model.random_id(edit rng)
-  usual = command_for(before.is_empty())
+  (usual, opposite) = if before.is_empty() { ("--empty-old", "") } else { ("", "--empty-old") }
   with_tool(() => {
-    write_file("layout", format.text())
-    write_file("old.csv", before.text)
-    write_file("new.csv", after.text)
-    var result = run_command(usual)
+    var result = run_on(before.text, after.text, format.text(), usual)
     for (name, file) in [("old.csv", before), ("new.csv", after)] {
       if file.complaints.is_empty() { continue }
-      expect result == refusal(file.complaints.map(each => "{name}:{each}").join("\ngate-update: "))
+      expect result == refusal(file.complaints.map(each => "{name}:{each}"))
       expect read_file("out") is none
       return
     }
 
-    mistaken = run_command(command_for(not before.is_empty()))
+    mistaken = run_tool(opposite)
     expect mistaken.exit_code == 1 and mistaken.stderr.contains("--empty-old")
 
     gone = format.leavers(before, after)
     if format.objections(gone, before) is some(messages) {
-      expect result == refusal(messages.map(each => "new.csv: {each}").join("\ngate-update: "))
+      expect result == refusal(messages.map(each => "new.csv: {each}"))
       expect read_file("out") is none
-      result = run_command("{usual} --leavers {gone.size}")
+      result = run_tool("{usual} --leavers {gone.size}")
     }
 
     updates = read_file("out") else panic("nothing was written: {result.stderr}")
     expect result == CommandResult { stderr: format.play(updates, before, after) }
 
-    result = run_command("{usual} --leavers {gone.size} --first '{first}'")
+    result = run_tool("{usual} --leavers {gone.size} --first '{first}'")
     id = format.named(first, before, after) else {
       expect result.exit_code == 1 and result.stderr.contains("names no tenant")
       expect read_file("out") == updates
