@@ -1,27 +1,32 @@
-// These tests run the real main on a simulated machine.
+// These tests run the real main on a simulated machine. This file has the helpers and the main job,
+// and command/ has a file for each other rule.
 import random
 import server/scenarios {
   CommandResult, check_all_or_nothing, check_concurrent, read_file, run_command, write_file,
 }
+import ./command/inputs {
+  codes_header, codes_layout, export_layout, export_of, layout_with, new_export, next_yard,
+  numbered_roster, old_export, two_codes, unit_field, yard, yard_layout,
+}
 import ./model
 import ./samples { layout_text, status_lines }
 
-const old_text = "tenant,code,name\n1,11,Ann\n2,22,Bo\n3,33,Cy\n4,44,Di\n"
+pub const old_text = "tenant,code,name\n1,11,Ann\n2,22,Bo\n3,33,Cy\n4,44,Di\n"
 const new_text = "tenant,code,name\n1,22,Ann\n2,11,Bo\n4,44,Di\n5,33,Ed\n"
-const command = "old.csv new.csv layout --out out"
+pub const command = "old.csv new.csv layout --out out"
 const several_lines = "the row runs over several lines, so remove its stray quotes or line breaks"
 
 // Plays the scene on a machine that has `old_text`, `new_text` and `layout_text` as its inputs.
-fn with_tool(scene: fn()) {
+pub fn with_tool(scene: fn()) {
   files: [(Str, [u8])] = [("old.csv", old_text), ("new.csv", new_text), ("layout", layout_text)]
   scenarios.run(main, autostart: false, files: files, scene)
 }
 
 // Runs the command on the files as they are.
-fn run_tool(options: Str = "") -> CommandResult { run_command("{command} {options}") }
+pub fn run_tool(options: Str = "") -> CommandResult { run_command("{command} {options}") }
 
 // Replaces all three inputs, and runs the command.
-fn run_on(old_csv: [u8], new_csv: [u8], layout: [u8], options: Str = "") -> CommandResult {
+pub fn run_on(old_csv: [u8], new_csv: [u8], layout: [u8], options: Str = "") -> CommandResult {
   write_file("old.csv", old_csv)
   write_file("new.csv", new_csv)
   write_file("layout", layout)
@@ -31,15 +36,15 @@ fn run_on(old_csv: [u8], new_csv: [u8], layout: [u8], options: Str = "") -> Comm
 fn printed(messages: [Text]) -> Text { messages.map(each => "gate-update: {each}\n").join("") }
 
 // A run that writes the file, and prints this summary.
-fn success(summary: [Text]) -> CommandResult { CommandResult { stderr: printed(summary) } }
+pub fn success(summary: [Text]) -> CommandResult { CommandResult { stderr: printed(summary) } }
 
 // A run that stops for these mistakes in its input.
-fn refusal(mistakes: [Text]) -> CommandResult {
+pub fn refusal(mistakes: [Text]) -> CommandResult {
   CommandResult { exit_code: 1, stderr: printed(mistakes) + printed(["nothing was written"]) }
 }
 
 // The update file that has these records, each filled out with spaces.
-fn file_of(records: [Str], length: Size, ending: Str = "\n") -> Text {
+pub fn file_of(records: [Str], length: Size, ending: Str = "\n") -> Text {
   records.map(record => record.pad_end(length) + ending).join("")
 }
 
@@ -159,70 +164,6 @@ test "a field is filled only from a column of its own name" (seed: u64) with sce
   })
 }
 
-test "a new roster that's cut off after its first tenant stops the run" with scenarios {
-  with_tool(() => {
-    write_file("out", "earlier")
-    write_file("new.csv", "tenant,code,name\n1,11,Ann\n")
-    expect run_tool() == refusal([
-      "new.csv: tenant 002 is no longer listed",
-      "new.csv: tenant 003 is no longer listed",
-      "new.csv: tenant 004 is no longer listed",
-      "new.csv: 3 of 4 tenants would leave, so rows may have been lost",
-      "new.csv: if it's whole, run again with --leavers 3",
-    ])
-
-    expect read_file("out") == "earlier"
-  })
-}
-
-// Those who stay trade codes and spell their ids another way, and newcomers may make up the number.
-test "lost rows get through only if they're few, or were counted" (seed: u64) with scenarios {
-  var rng = random.new(seed)
-  lost = rng.below(6)
-  total = max(lost, [rng.below(8), 10 * lost - 1, 10 * lost][rng.below(3)])
-  var ids = List.filled_by(total, at => at + 1)
-  rng.shuffle(edit ids)
-  old_rows = ids.map(id => "{id},{id},\n")
-  var listed = ids.filter(id => id > lost) + List.filled_by(rng.below(6), at => 100 + at)
-  codes = listed.sorted()
-  rng.shuffle(edit listed)
-  new_rows = List.filled_by(listed.size, at => "{listed[at].zero_pad(3)},{codes[at]},\n")
-  given: Int? = if rng.below(2) == 0 { none } else { [lost, rng.below(6)][rng.below(2)] }
-  var options = if total == 0 { "--empty-old" } else { "" }
-  if given is some(count) { options.add(" --leavers {count}") }
-  header = "tenant,code,name\n"
-  with_tool(() => {
-    result = run_on(header + old_rows.join(""), header + new_rows.join(""), layout_text, options)
-    is_allowed = if given is none { lost <= max(2, total / 10) } else { given == lost }
-    expect result.exit_code == if is_allowed { 0 } else { 1 }
-    expect (read_file("out") is not none) == is_allowed
-    if not is_allowed {
-      expect result.stderr.contains(" {lost} of {total} tenants ")
-      expect result.stderr.contains(" --leavers {lost}\n")
-    }
-  })
-}
-
-test "--leavers takes any whole number, and nothing else" with scenarios {
-  with_tool(() => {
-    for word in ["", "=", " -1", " -0", " +1", " 1.0", " 1e0", " 0x1", " 1_0", " one"] {
-      expect run_tool("--leavers{word}").exit_code == 2
-    }
-
-    expect run_tool("--leavers 18446744073709551617").exit_code == 1
-    expect read_file("out") is none
-    expect run_tool("--leavers 01").exit_code == 0
-  })
-}
-
-test "leavers aren't counted while a roster has a bad row" with scenarios {
-  option = each("", "--leavers 0", "--leavers 3")
-  with_tool(() => {
-    write_file("new.csv", "tenant,code,name\n1,,Ann\n")
-    expect run_tool(option) == refusal(["new.csv:2: the code is blank"])
-  })
-}
-
 test "a roster that's cut off inside its last code stops the run" with scenarios {
   name = each("old.csv", "new.csv")
   with_tool(() => {
@@ -265,50 +206,6 @@ test "a new code gets through just if the keypad can type it" (seed: u64) with s
   })
 }
 
-const codes_header = "tenant,code\n"
-const codes_layout = layout_with("length 14")
-
-// Gives tenant 101 the code 500001, and so on.
-fn numbered_rows(first: Int, last: Int) -> Text {
-  var rows = ""
-  for number in first..=last { rows.add("{100 + number},{500_000 + number}\n") }
-  rows
-}
-
-fn numbered_roster(size: Int) -> Text { codes_header + numbered_rows(1, size) }
-
-test "three leavers are too many of 29 tenants, but not of 30" with scenarios {
-  swapped = "{codes_header}101,500002\n102,500001\n{numbered_rows(3, 27)}"
-  with_tool(() => {
-    expect run_on(numbered_roster(29), numbered_roster(26), codes_layout) == refusal([
-      "new.csv: tenant 00127 is no longer listed",
-      "new.csv: tenant 00128 is no longer listed",
-      "new.csv: tenant 00129 is no longer listed",
-      "new.csv: 3 of 29 tenants would leave, so rows may have been lost",
-      "new.csv: if it's whole, run again with --leavers 3",
-    ])
-    expect run_on(numbered_roster(30), swapped, codes_layout) == success([
-      "wrote 6 records (1 add, 1 change, 4 removes)",
-      "tenant 00101 is removed and added back, to break a circle of codes",
-    ])
-  })
-}
-
-test "the right --leavers lets many leave, and a wrong one stops even one" with scenarios {
-  five = numbered_roster(5)
-  with_tool(() => {
-    expect run_on(five, "tenant,code,note\n101,500001,paid", codes_layout, "--leavers 4")
-      == success(["wrote 4 records (0 adds, 0 changes, 4 removes)"])
-    expect run_on(five, numbered_roster(4), codes_layout, "--leavers 2") == refusal([
-      "new.csv: tenant 00105 is no longer listed",
-      "new.csv: 1 of 5 tenants would leave, which isn't the number given",
-      "new.csv: if it's whole, run again with --leavers 1",
-    ])
-  })
-}
-
-const two_codes = "{codes_header}101,234200\n102,481516\n"
-
 test "a code that's cut off isn't sent as a change" with scenarios {
   with_tool(() => {
     expect run_on(two_codes, "{codes_header}101,234200\n102,48", codes_layout) == refusal([
@@ -339,26 +236,6 @@ test "a record may have 10000 columns, and no more" with scenarios {
       == refusal([`layout:1: expected a number from 1 to 10000, but found "10001"`])
   })
 }
-
-// A layout that has only the required fields. `settings` has to give its length.
-fn layout_with(settings: Str) -> Text {
-  """
-    {settings}
-    ending lf
-    marker add A
-    marker change C
-    marker remove D
-    field action 1-1 left space
-    field tenant 3-7 right 0
-    field code 9-14 right 0
-    """
-}
-
-const unit_field = "field unit 16-19 left space"
-const export_layout = layout_with("length 19\n{unit_field}\nunits unit\n{status_lines}")
-
-// A roster as the office exports it, with a row for each unit.
-fn export_of(rows: Str) -> Text { "tenant,code,unit,account status\n{rows}" }
 
 test "one unit in lien suspends its tenant, and one who has paid is restored" with scenarios {
   with_tool(() => {
@@ -441,165 +318,12 @@ test "a reserved code, rows that differ and a bad status each stop the run" with
   })
 }
 
-test "the rule for leavers counts tenants, suspended or not, and never rows" with scenarios {
-  with_tool(() => {
-    result = run_on(
-      export_of(
-        "101,500001,A1,current\n102,500002,A2,overdue\n102,500002,B2,current\n"
-          + "103,500003,A3,in lien\n104,500004,A4,current\n104,500004,B4,current\n"
-      ),
-      export_of("101,500001,A1,current\n"),
-      export_layout,
-    )
-    expect result.exit_code == 1 and result.stderr.contains(" 3 of 4 tenants ")
-    expect run_tool("--leavers 3") == success(["wrote 1 record (0 adds, 0 changes, 1 remove)"])
-    expect read_file("out") == "D 00104 500004 A4  \n"
-  })
-}
-
-const old_export = export_of(
-  "101,481516,A1,current\n102,234200,A2,current\n103,907700,B7,overdue\n"
-    + "104,550132,C1,current\n105,660218,C4,current\n106,713355,C9,overdue\n"
-)
-
-const new_export = export_of(
-  "101,481516,A7,current\n102,234200,A2,overdue\n103,907700,B7,current\n"
-    + "104,550132,C1,current\n105,660218,C4,in lien\n106,713355,C9,overdue\n"
-)
-
-test "--first moves an add or a remove to the front, or says that there's no record"
-    with scenarios {
-  (d102, d105) = ("D 00102 234200 A2", "D 00105 660218 C4")
-  (c101, a103) = ("C 00101 481516 A7", "A 00103 907700 B7")
-  (id, records, line) = each(
-    ("103", [a103, d102, d105, c101], "tenant 00103 goes first"),
-    ("00105", [d105, d102, c101, a103], "tenant 00105 goes first"),
-    ("102", [d102, d105, c101, a103], "tenant 00102 goes first"),
-    ("104", [d102, d105, c101, a103], "tenant 00104 has no record"),
-    ("106", [d102, d105, c101, a103], "tenant 00106 has no record"),
-  )
-  with_tool(() => {
-    expect run_on(old_export, new_export, export_layout, "--first {id}") == success([
-      "wrote 4 records (1 add, 1 change, 2 removes)",
-      "tenant 00102 is suspended",
-      "tenant 00103 is restored",
-      "tenant 00105 is suspended",
-      line,
-    ])
-    expect read_file("out") == file_of(records, 19)
-  })
-}
-
-test "--first is trimmed and padded, and puts a change ahead of a leaver" with scenarios {
-  with_tool(() => {
-    expect run_on(
-      export_of("101,481516,A1,current\n102,234200,A2,current\n104,550132,C1,current\n"),
-      export_of("101,481516,A7,current\n104,808080,C1,current\n"),
-      export_layout,
-      "--first ' 0104 '",
-    ) == success(["wrote 3 records (0 adds, 2 changes, 1 remove)", "tenant 00104 goes first"])
-    expect read_file("out")
-      == file_of(["C 00104 808080 C1", "D 00102 234200 A2", "C 00101 481516 A7"], 19)
-  })
-}
-
-test "--first can name a suspended tenant who's in only one roster" with scenarios {
-  id = each("00101", "00102")
-  with_tool(() => {
-    result = run_on(
-      export_of("101,1,A1,overdue\n"),
-      export_of("102,2,A2,overdue\n"),
-      export_layout,
-      "--first {id}",
-    )
-    expect result.exit_code == 0 and result.stderr.ends_with("tenant {id} has no record\n")
-  })
-}
-
-test "--first doesn't give out a code before it's free, and says so" with scenarios {
-  circle = "D001 0011 Ann...\nC002 0011 Bo....\nA001 0022 Ann...\n"
-  chain = "D003 0033 Cy....\nA005 0033 Ed....\n"
-  (id, records, number) =
-    each(("001", circle + chain, 3), ("002", circle + chain, 2), ("005", chain + circle, 2))
-  with_tool(() => {
-    expect run_tool("--first {id}") == success([
-      "wrote 5 records (2 adds, 1 change, 2 removes)",
-      "tenant 001 is removed and added back, to break a circle of codes",
-      "tenant {id} has to wait for their new code, and gets it in record {number}",
-    ])
-    expect read_file("out") == records
-  })
-}
-
-test "an ID that names no tenant stops the run, and isn't shown" with scenarios {
-  (id, reason) = each(
-    ("107", "it's in neither roster"),
-    ("000103", "it has 6 characters, but its field has room for 5"),
-    ("é", "it has a character that isn't printable ASCII"),
-  )
-  with_tool(() => {
-    write_file("out", "earlier")
-    expect run_on(old_export, new_export, export_layout, "--first {id}")
-      == refusal(["--first: the ID names no tenant, since {reason}"])
-    expect read_file("out") == "earlier"
-  })
-}
-
-test "the ID is judged only once the layout, the rosters and the leavers pass" with scenarios {
-  option = each("--first 107", "--first 1234567")
-  few = export_of("101,481516,A1,current\n103,907700,B7,current\n106,713355,C9,overdue\n")
-  with_tool(() => {
-    for (old_csv, new_csv, layout, message) in [
-      (old_export, new_export, layout_with("length 0"), "layout:1:"),
-      (export_of("101\n"), new_export, export_layout, "old.csv:2:"),
-      (old_export, export_of("101\n"), export_layout, "new.csv:2:"),
-      (old_export, few, export_layout, "--leavers 3"),
-    ] {
-      result = run_on(old_csv, new_csv, layout, option)
-      expect result.exit_code == 1 and result.stderr.contains(message)
-      expect result == run_tool()
-    }
-  })
-}
-
-test "a blank ID or a second --first is a wrong command line" with scenarios {
-  option = each(
-    "",
-    " ' '",
-    " '\t'",
-    " ''",
-    "=",
-    " 1 --first 2",
-    " 1 --first=1",
-    "=-- --first 1",
-    " -- --first 1",
-  )
-  with_tool(() => {
-    result = run_tool("--first{option}")
-    expect result.exit_code == 2 and result.stderr.contains("--first")
-    expect read_file("out") is none
-  })
-}
-
-test "a file that's named --first isn't a second one" with scenarios {
-  with_tool(() => {
-    write_file("--first", layout_text)
-    expect run_command("--first 3 --out=--first=2 -- old.csv new.csv --first").exit_code == 0
-  })
-}
-
 test "the other options may be repeated, and their last value counts" with scenarios {
   with_tool(() => {
     expect run_tool("-o other --leavers 5 --leavers 1").exit_code == 0
     expect read_file("out") is none and read_file("other") is not none
   })
 }
-
-const yard_layout: Str = embed "../example/layout.txt"
-
-const yard_header = "tenant,code,unit,name,note\n"
-const yard = "{yard_header}101,111111,A1,Ada,x\n102,222222,A2,Ben,y\n103,333333,A3,Cy,z\n"
-const next_yard = yard.replace("103", "104")  // A newcomer gets the code of a leaver.
 
 test "an address that's dittoed over three columns doesn't hide a tenant" with scenarios {
   (address, dittos) = ("1 Elm St,Troy,12180", `",","`)
@@ -619,67 +343,6 @@ test "two notes with one quote each don't lock out the tenants between them" wit
   with_tool(() => {
     expect run_on(yard, joined, yard_layout) == refusal(["new.csv:2: {several_lines}"])
     expect read_file("out") is none
-  })
-}
-
-const no_tenants = "it has no tenants, so if the controller holds none, run again with --empty-old"
-
-test "an old roster whose line breaks became spaces isn't taken for an empty one" with scenarios {
-  with_tool(() => {
-    expect run_on(yard.trim().replace("\n", " ") + "\n", next_yard, yard_layout)
-      == refusal(["old.csv: {no_tenants}"])
-    expect read_file("out") is none
-  })
-}
-
-test "--empty-old allows a first load" with scenarios {
-  with_tool(() => {
-    expect run_on(
-      yard_header,
-      yard.replace(",x", `,"late, hasp is 3"""`),
-      yard_layout,
-      "--empty-old",
-    ) == success(["wrote 3 records (3 adds, 0 changes, 0 removes)"])
-    expect read_file("out") == file_of(
-      ["A 00101 111111 A1   Ada", "A 00102 222222 A2   Ben", "A 00103 333333 A3   Cy"],
-      40,
-      "\r\n",
-    )
-  })
-}
-
-test "an empty old roster needs --empty-old even if the new one is empty too" with scenarios {
-  with_tool(() => {
-    expect run_on("{yard_header},,\n", yard_header, yard_layout)
-      == refusal(["old.csv: {no_tenants}"])
-    expect read_file("out") is none
-    expect run_tool("--empty-old").exit_code == 0 and read_file("out") == ""
-  })
-}
-
-test "an old roster whose only tenant is suspended isn't empty" with scenarios {
-  with_tool(() => {
-    expect run_on(
-      export_of("101,1,A1,overdue\n"),
-      export_of("101,1,A1,current\n"),
-      export_layout,
-      "--empty-old",
-    ) == refusal(["old.csv: --empty-old was given, but it has 1 tenant"])
-    expect read_file("out") is none
-    expect run_tool().exit_code == 0
-  })
-}
-
-test "--empty-old is judged after the rosters, and before the leavers and --first" with scenarios {
-  (old_file, option, message) = each(
-    (yard_header[..], "", no_tenants),
-    (yard[..], "--empty-old", "--empty-old was given, but it has 3 tenants"),
-  )
-  with_tool(() => {
-    expect run_on(old_file, "{yard_header}101,,,,\n", yard_layout, option)
-      == refusal(["new.csv:2: the code is blank"])
-    expect run_on(old_file, yard, yard_layout, "{option} --leavers 9 --first 999")
-      == refusal(["old.csv: {message}"])
   })
 }
 
