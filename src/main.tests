@@ -1,7 +1,7 @@
 // These tests run the real main on a simulated machine. This file has the helpers and the main job,
 // and command/ has a file for each other rule.
 import server/scenarios { CommandResult, read_file, run_command, write_file }
-import ./command/inputs { layout_with, numbered_roster }
+import ./command/inputs { layout_with, numbered_roster, three_units, unit_layout }
 import ./samples { layout_text }
 
 pub const old_text = "tenant,code,name\n1,11,Ann\n2,22,Bo\n3,33,Cy\n4,44,Di\n"
@@ -58,6 +58,20 @@ test "writes the update file" with scenarios {
   })
 }
 
+test "a circle of three codes is broken by removing one tenant" with scenarios {
+  passed_on = "tenant,code,unit\n101,222222,A1\n102,333333,A2\n103,111111,A3\n"
+  with_tool(() => {
+    expect run_on(three_units, passed_on, unit_layout) == success([
+      "wrote 4 records (1 add, 2 changes, 1 remove)",
+      "tenant 00101 is removed and added back, to break a circle of codes",
+    ])
+    expect read_file("out") == file_of(
+      ["D 00101 111111 A1", "C 00103 111111 A3", "C 00102 333333 A2", "A 00101 222222 A1"],
+      19,
+    )
+  })
+}
+
 test "equal rosters replace an earlier file with an empty one" with scenarios {
   with_tool(() => {
     write_file("out", "earlier")
@@ -79,6 +93,14 @@ test "a duplicated code or a wide value in either roster stops the run" with sce
     write_file(name, "tenant,code,name\n4,44,Di\n{row}\n")
     expect run_tool() == refusal(["{name}:3: {message}"])
     expect read_file("out") == earlier
+  })
+}
+
+test "a code with one digit too many isn't cut to fit" with scenarios {
+  with_tool(() => {
+    expect run_on(three_units, three_units.replace("222222", "2222222"), unit_layout)
+      == refusal(["new.csv:3: the code has 7 characters, but its field has room for 6"])
+    expect read_file("out") is none
   })
 }
 

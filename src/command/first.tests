@@ -2,7 +2,9 @@
 import server/scenarios { read_file, run_command, write_file }
 import ../main { file_of, refusal, run_on, run_tool, success, with_tool }
 import ../samples { layout_text }
-import ./inputs { export_layout, export_of, layout_with, new_export, old_export }
+import ./inputs {
+  export_layout, export_of, layout_with, new_export, old_export, three_units, unit_layout,
+}
 
 test "--first moves an add or a remove to the front, or says that there's no record"
     with scenarios {
@@ -65,6 +67,18 @@ test "--first doesn't give out a code before it's free, and says so" with scenar
       "tenant {id} has to wait for their new code, and gets it in record {number}",
     ])
     expect read_file("out") == records
+  })
+}
+
+test "--first waits for the leaver who holds the code, and for no other" with scenarios {
+  new_csv = "tenant,code,unit\n101,111111,A1\n104,333333,A3\n"
+  with_tool(() => {
+    expect run_on(three_units, new_csv, unit_layout, "--first 104") == success([
+      "wrote 3 records (1 add, 0 changes, 2 removes)",
+      "tenant 00104 has to wait for their new code, and gets it in record 2",
+    ])
+    expect read_file("out")
+      == file_of(["D 00103 333333 A3", "A 00104 333333 A3", "D 00102 222222 A2"], 19)
   })
 }
 

@@ -29,8 +29,12 @@ pub fn numbered_rows(first: Int, last: Int) -> Text {
 
 pub fn numbered_roster(size: Int) -> Text { codes_header + numbered_rows(1, size) }
 
-// A controller whose tenants may have several units, and may be suspended.
+// A controller that also has a unit for each tenant.
 pub const unit_field = "field unit 16-19 left space"
+pub const unit_layout = layout_with("length 19\n{unit_field}")
+pub const three_units = "tenant,code,unit\n101,111111,A1\n102,222222,A2\n103,333333,A3\n"
+
+// A controller whose tenants may have several units, and may be suspended.
 pub const export_layout = layout_with("length 19\n{unit_field}\nunits unit\n{status_lines}")
 
 // A roster as the office exports it, with a row for each unit.

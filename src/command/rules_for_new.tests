@@ -2,8 +2,10 @@
 import random
 import server/scenarios { read_file, write_file }
 import ../main { file_of, old_text, refusal, run_on, run_tool, success, with_tool }
-import ../samples { layout_text }
-import ./inputs { codes_header, codes_layout, layout_with, two_codes, yard, yard_layout }
+import ../samples { layout_text, status_lines }
+import ./inputs {
+  codes_header, codes_layout, export_of, layout_with, two_codes, unit_field, yard, yard_layout,
+}
 
 const with_shortest = "{yard_layout}shortest 4\n"
 
@@ -92,5 +94,19 @@ test "a short code and a broken id in the old roster can be mended" with scenari
       40,
       "\r\n",
     )
+  })
+}
+
+test "one message gives all three, between an unknown status and a missing line break"
+    with scenarios {
+  paid = export_of("101,111111,A1,current\n")
+  layout = layout_with("length 19\n{unit_field}\n{status_lines}\nshortest 4")
+  message = "new.csv:3: the row has an unknown status, and the tenant starts with #"
+    + ", and the code has a character that isn't on the keypad"
+    + ", and the code is too short (it needs at least 4 characters)"
+    + ", and the file may be cut short, so end it with a line break if it's whole"
+  with_tool(() => {
+    expect run_on(paid, "{paid}#102,2x,A2,cur", layout) == refusal([message])
+    expect read_file("out") is none
   })
 }
