@@ -31,6 +31,30 @@ pub spec fn is_accepted(gate: SpecMap<Id, Tenant>, update: Update) -> Bool {
   (update.action is :add) == not gate.has(update.tenant.id)
 }
 
+// An update never touches an entry that's right, and never writes one that's wrong.
+pub spec fn is_on_course(gate: SpecMap<Id, Tenant>, goal: Roster, update: Update) -> Bool {
+  id = update.tenant.id
+  gate.get(id) != goal.tenants.get(id) and match update.action {
+    :add | :change => goal.tenants.get(id) == update.tenant
+    :remove => gate.get(id) == update.tenant
+  }
+}
+
+// Every saved file meets this. It's rules 1 to 3 of NOTES.md, and the part of rule 4 about entries
+// that are never touched.
+pub spec fn is_sound_plan(start: Roster, goal: Roster, updates: [Update]) -> Bool {
+  is_sound_so_far(start, goal, updates)
+    and every id: Id { gate_after(start, updates).get(id) == goal.tenants.get(id) }
+}
+
+pub spec fn is_sound_so_far(start: Roster, goal: Roster, updates: [Update]) -> Bool {
+  every at, update in updates {
+    is_accepted(gate_after(start, updates[..at]), update)
+      and is_on_course(gate_after(start, updates[..at]), goal, update)
+      and shares_no_code(gate_after(start, updates[..at + 1]))
+  }
+}
+
 // Those who left are gone, and everyone whose entry is still wrong needs a code that somebody else
 // holds. That can only be if they all stand in circles.
 pub spec fn has_only_circles_left(gate: SpecMap<Id, Tenant>, goal: Roster) -> Bool {
@@ -44,53 +68,23 @@ pub spec fn has_only_circles_left(gate: SpecMap<Id, Tenant>, goal: Roster) -> Bo
     }
 }
 
-// An update never touches an entry that's right, and never writes one that's wrong.
-pub spec fn is_on_course(gate: SpecMap<Id, Tenant>, goal: Roster, update: Update) -> Bool {
-  id = update.tenant.id
-  gate.get(id) != goal.tenants.get(id) and match update.action {
-    :add | :change => goal.tenants.get(id) == update.tenant
-    :remove => gate.get(id) == update.tenant
-  }
+// The update removes a tenant who stays, while there's more than circles left to update.
+pub spec fn is_early_lockout(gate: SpecMap<Id, Tenant>, goal: Roster, update: Update) -> Bool {
+  update.action is :remove
+    and goal.tenants.has(update.tenant.id)
+    and not has_only_circles_left(gate, goal)
 }
 
-// Besides that, it removes a tenant who stays only to break a circle.
-pub spec fn is_needed(gate: SpecMap<Id, Tenant>, goal: Roster, update: Update) -> Bool {
-  is_on_course(gate, goal, update)
-    and (update.action is not :remove
-      or not goal.tenants.has(update.tenant.id)
-      or has_only_circles_left(gate, goal))
+// The rest of rule 4: a tenant who stays is locked out only to break a circle. The usual order
+// meets this too. A saved file needn't, since --first may move a whole circle to the front.
+pub spec fn has_no_early_lockout(start: Roster, goal: Roster, updates: [Update]) -> Bool {
+  every at, update in updates {
+    not is_early_lockout(gate_after(start, updates[..at]), goal, update)
+  }
 }
 
 // Rule 9 of NOTES.md, for one tenant.
 pub spec fn keeps_out(id: Id, start: Roster, updates: [Update]) -> Bool {
   (every update in updates { update.action is :remove or update.tenant.id != id })
     and not gate_after(start, updates).has(id)
-}
-
-// Rules 1 to 4 of NOTES.md.
-pub spec fn is_right_plan(start: Roster, goal: Roster, updates: [Update]) -> Bool {
-  is_safe_so_far(start, goal, updates)
-    and every id: Id { gate_after(start, updates).get(id) == goal.tenants.get(id) }
-}
-
-pub spec fn is_safe_so_far(start: Roster, goal: Roster, updates: [Update]) -> Bool {
-  every at, update in updates {
-    is_accepted(gate_after(start, updates[..at]), update)
-      and is_needed(gate_after(start, updates[..at]), goal, update)
-      and shares_no_code(gate_after(start, updates[..at + 1]))
-  }
-}
-
-// All that `is_right_plan` says, except that circles wait until last, since --first may move one.
-pub spec fn is_sound_plan(start: Roster, goal: Roster, updates: [Update]) -> Bool {
-  is_sound_so_far(start, goal, updates)
-    and every id: Id { gate_after(start, updates).get(id) == goal.tenants.get(id) }
-}
-
-pub spec fn is_sound_so_far(start: Roster, goal: Roster, updates: [Update]) -> Bool {
-  every at, update in updates {
-    is_accepted(gate_after(start, updates[..at]), update)
-      and is_on_course(gate_after(start, updates[..at]), goal, update)
-      and shares_no_code(gate_after(start, updates[..at + 1]))
-  }
 }

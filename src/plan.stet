@@ -1,5 +1,8 @@
 // Works out the updates that turn one roster into another, in an order that never shares a code.
-import ./controller { Update, gate_after, has_only_circles_left, is_accepted, is_needed }
+import ./controller {
+  Update, gate_after, has_no_early_lockout, has_only_circles_left, is_accepted, is_early_lockout,
+  is_on_course, is_sound_plan, is_sound_so_far,
+}
 import ./roster { Code, Id, Roster, Tenant }
 
 type Planner {
@@ -12,7 +15,8 @@ type Planner {
   claim every id: Id {
     @gate.tenants.get(id) == gate_after(@start, @updates).get(id)
   }
-  claim controller.is_safe_so_far(@start, @goal, @updates)
+  claim is_sound_so_far(@start, @goal, @updates)
+  claim has_no_early_lockout(@start, @goal, @updates)
   claim every _, held in @gate.tenants { is_in_either(held, @start, @goal) }
   claim every update in @updates { is_in_either(update.tenant, @start, @goal) }
   claim every code, tenant in @waiting { tenant.code == code and is_unsent(tenant, @gate, @goal) }
@@ -65,7 +69,8 @@ fn Planner.new(start: Roster, goal: Roster) -> Planner {
 fn Planner.send(edit self, take update: Update) {
   proved require update.action is :remove or @gate.is_code_free_for(update.tenant)
   proved require is_accepted(gate_after(@start, @updates), update)
-  proved require is_needed(gate_after(@start, @updates), @goal, update)
+  proved require is_on_course(gate_after(@start, @updates), @goal, update)
+  proved require not is_early_lockout(gate_after(@start, @updates), @goal, update)
   claim @is_between(old @start, old @goal)
   spec sent = old update
   claim every id: Id {
@@ -150,7 +155,7 @@ fn Planner.break_circle(edit self, take member: Tenant) {
 
 // Takes time in proportion to the rosters' size, however long the chains and circles are.
 pub fn updates_between(before: Roster, after: Roster) -> List<Update> {
-  claim controller.is_right_plan(before, after, result)
+  claim is_sound_plan(before, after, result) and has_no_early_lockout(before, after, result)
   claim every update in result { is_in_either(update.tenant, before, after) }
   claim terminates
 

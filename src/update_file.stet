@@ -1,5 +1,5 @@
 // Turns two rosters into the bytes that the controller reads.
-import ./controller { Action, Update, is_right_plan, is_sound_plan, keeps_out }
+import ./controller { Action, Update, has_no_early_lockout, is_sound_plan, keeps_out }
 import ./field { is_printable }
 import ./layout { Layout, is_in_any }
 import ./listing { Listing }
@@ -109,7 +109,8 @@ pub fn between(before: Listing, after: Listing, layout: Layout, first: Id? = non
   proved require layout.describes_all(before.admitted) and layout.describes_all(after.admitted)
   claim is_sound_plan(before.admitted, after.admitted, result.updates)
   claim if plan.updates_between(before.admitted, after.admitted) returns usual {
-    is_right_plan(before.admitted, after.admitted, usual)
+    is_sound_plan(before.admitted, after.admitted, usual)
+      and has_no_early_lockout(before.admitted, after.admitted, usual)
       and if first is some(id) {
         priority.is_put_first(id, result.updates, usual, before.admitted, after.admitted)
       } else {
