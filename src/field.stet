@@ -43,13 +43,20 @@ pub spec fn Field.is_cell_for(self, cell: [u8], value: [u8]) -> Bool {
   value.size <= @end - @start and cell == @cell_for(value)
 }
 
+// The code's own test, which is kept apart from the claims' `is_printable`.
+pub fn is_printable_ascii(bytes: [u8]) -> Bool {
+  claim result == is_printable(bytes)
+
+  bytes.all(byte => byte is ' '..='~')
+}
+
 pub fn Field.padded(self, value: [u8]) -> List<u8> {
   claim succeeds == @can_hold(value)
   claim if succeeds {
     result.size == @width() and @is_cell_for(result, value) and is_printable(result)
   }
 
-  if not value.all(byte => byte is ' '..='~') { fail Misfit.unprintable }
+  if not is_printable_ascii(value) { fail Misfit.unprintable }
   if value.size > @width() { fail Misfit.too_wide(value.size, @width()) }
   padding = List.filled(@width() - value.size, @pad)
   match @alignment {

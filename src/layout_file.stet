@@ -1,6 +1,6 @@
 // Reads a layout file. README.md describes its syntax.
 import ./controller { Action }
-import ./field { Alignment, Field }
+import ./field { Alignment, Field, is_printable_ascii }
 import ./layout { Layout, Length, LineEnding, Markers, Statuses, Units, Verdict, max_length }
 import ./layout_rules {
   is_ignored, is_keys_line, is_layout_in, is_line_for, is_shortest_line, is_status_line,
@@ -72,7 +72,7 @@ fn parse_field(name: Str, columns: Str, side: Str, padding: Str) -> Field {
   if last < first { refuse("the columns {columns} run backward") }
   alignment = Alignment.from_name(side) else refuse("expected left or right, but found \"{side}\"")
   pad = literal(padding)
-  if pad.size != 1 or pad[0] is not ' '..='~' {
+  if pad.size != 1 or not is_printable_ascii(pad) {
     refuse("the padding has to be one printable ASCII character, or the word space")
   }
 
@@ -96,9 +96,7 @@ fn parse_value(word: Str, line: Str) -> Text {
 
   value = line.trim().trim_prefix(word).trim()
   if value.is_empty() { refuse("expected a value after {word}") }
-  if not value.bytes.all(byte => byte is ' '..='~') {
-    refuse("the value after {word} has to be printable ASCII")
-  }
+  if not is_printable_ascii(value) { refuse("the value after {word} has to be printable ASCII") }
 
   value.lower_ascii()
 }
@@ -162,9 +160,7 @@ fn Draft.read_line(edit self, line: Str) {
       @fields.push(parse_field(name, columns, side, padding))
     ["keys", keys] => {
       if @keys is not none { refuse("the keys are given twice") }
-      if not keys.bytes.all(key => key is ' '..='~') {
-        refuse("the keys have to be printable ASCII")
-      }
+      if not is_printable_ascii(keys) { refuse("the keys have to be printable ASCII") }
 
       @keys = keys
     }
