@@ -37,6 +37,19 @@ pub type Verdict = allow | deny
 // The rosters' column of statuses, and what each one means. All of them are in lowercase.
 pub data Statuses { column: Text, verdicts: Map<List<u8>, Verdict> }
 
+// What a Layout is made from, with the default of each setting that has one. The shape of a record
+// has none, since a wrong guess at it would go unnoticed until it reached the controller.
+pub data Settings {
+  length: Length,
+  line_ending: LineEnding,
+  markers: Markers,
+  all_fields: List<Field>,
+  keys: Text = "0123456789",
+  shortest: Size = 1,
+  units: Units = :one_row,
+  statuses: Statuses? = none,
+}
+
 // `fields` are those that a roster fills, so they leave out the action. `markers` are padded.
 pub type Layout {
   pub readonly length: Length,
@@ -107,12 +120,15 @@ pub spec fn fits_code(size: Int, fields: [Field]) -> Bool {
   }
 }
 
-pub spec fn is_sound(length: Int, markers: Markers, all_fields: [Field]) -> Bool {
-  are_apart(all_fields, length)
-    and have_own_names(all_fields)
-    and (any field in all_fields { field.name == id_name })
-    and (any field in all_fields { field.name == code_name })
-    and (any field in all_fields { field.name == action_name and can_mark(field, markers) })
+pub spec fn Settings.are_sound(self) -> Bool {
+  are_apart(@all_fields, @length)
+    and have_own_names(@all_fields)
+    and (any field in @all_fields { field.name == id_name })
+    and (any field in @all_fields { field.name == code_name })
+    and (any field in @all_fields { field.name == action_name and can_mark(field, @markers) })
+    and can_vary(@units, @all_fields)
+    and has_own_column(@statuses, @all_fields)
+    and fits_code(@shortest, @all_fields)
 }
 
 // The layout has exactly these fields.
@@ -177,37 +193,25 @@ fn check_units(units: Units, fields: [Field]) {
   if not fields.any(field => field.name == name) { fail Flaw.unknown_field(name) }
 }
 
-pub fn Layout.new(
-  length: Length,
-  line_ending: LineEnding,
-  markers: Markers,
-  all_fields: [Field],
-  keys: [u8],
-  units: Units = :one_row,
-  statuses: Statuses? = none,
-  shortest: Size = 1,
-) -> Layout {
-  claim succeeds
-    == (is_sound(length, markers, all_fields)
-      and can_vary(units, all_fields)
-      and has_own_column(statuses, all_fields)
-      and fits_code(shortest, all_fields))
+pub fn Layout.new(settings: Settings) -> Layout {
+  claim succeeds == settings.are_sound()
   claim if succeeds {
-    result.length == length
-      and result.line_ending == line_ending
-      and result.has_fields(all_fields)
-      and result.keys == keys
-      and result.units == units
-      and identical(result.statuses, statuses)
-      and result.shortest == shortest
+    result.length == settings.length
+      and result.line_ending == settings.line_ending
+      and result.has_fields(settings.all_fields)
+      and result.keys == settings.keys.bytes
+      and result.units == settings.units
+      and identical(result.statuses, settings.statuses)
+      and result.shortest == settings.shortest
   }
 
   claim if succeeds {
-    result.action_field.is_cell_for(result.markers.add, markers.add)
-      and result.action_field.is_cell_for(result.markers.change, markers.change)
-      and result.action_field.is_cell_for(result.markers.remove, markers.remove)
+    result.action_field.is_cell_for(result.markers.add, settings.markers.add)
+      and result.action_field.is_cell_for(result.markers.change, settings.markers.change)
+      and result.action_field.is_cell_for(result.markers.remove, settings.markers.remove)
   }
 
+  Settings { length, line_ending, markers, all_fields, keys, shortest, units, statuses } = settings
   check_positions(all_fields, length)
   var fields = copy all_fields
   action_field = fields.remove(position_of(fields, action_name))
@@ -233,7 +237,7 @@ pub fn Layout.new(
     id_field,
     code_field,
     fields,
-    keys,
+    keys: keys.bytes,
     units,
     statuses,
     shortest,

@@ -10,9 +10,13 @@ fn basic_fields() -> List<Field> {
   [columns("code", 6, 10), columns("action", 0, 2), columns("tenant", 2, 5)]
 }
 
-fn with_fields(fields: [Field]) -> Layout { Layout(12, :lf, markers("A", "C", "D"), fields, "123") }
+fn layout_of(chosen: Markers, all_fields: [Field]) -> Layout {
+  Layout(Settings { length: 12, line_ending: :lf, markers: chosen, all_fields, keys: "123" })
+}
 
-fn with_markers(chosen: Markers) -> Layout { Layout(12, :lf, chosen, basic_fields(), "123") }
+fn with_fields(fields: [Field]) -> Layout { layout_of(markers("A", "C", "D"), fields) }
+
+fn with_markers(chosen: Markers) -> Layout { layout_of(chosen, basic_fields()) }
 
 test "a tenant's values go in their columns, and the gaps are spaces" {
   expect with_fields(basic_fields()).tenant(["123", "7"])

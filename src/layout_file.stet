@@ -1,15 +1,16 @@
 // Reads a layout file. README.md describes its syntax.
 import ./controller { Action }
 import ./field { Alignment, Field, is_printable_ascii }
-import ./layout { Layout, Length, LineEnding, Markers, Statuses, Units, Verdict, max_length }
+import ./layout {
+  Layout, Length, LineEnding, Markers, Settings, Statuses, Units, Verdict, max_length,
+}
 import ./layout_rules {
   is_ignored, is_keys_line, is_layout_in, is_line_for, is_shortest_line, is_status_line,
   is_units_line, is_verdict_line, spelled, value_after,
 }
 import ./mistake { Mistake }
 
-// What the lines so far have said. The shape of a record has no defaults, since a wrong guess at it
-// would go unnoticed until it reached the controller.
+// What the lines so far have said. The defaults are left to `Settings`.
 type Draft {
   length: Length? = none,
   line_ending: LineEnding? = none,
@@ -17,7 +18,7 @@ type Draft {
   fields: List<Field> = [],
   keys: Text? = none,
   shortest: Size? = none,
-  units: Units = :one_row,
+  units: Units? = none,
   status_column: Text? = none,
   verdicts: Map<List<u8>, Verdict> = Map(),
 }
@@ -30,7 +31,7 @@ spec fn Draft.has_read(self, line: [u8]) -> Bool {
     ["ending", name] => @line_ending is some(ending) and ending.name.bytes == name
     ["keys", word] => @keys is some(keys) and keys.bytes == word
     ["shortest", number] => @shortest is some(size) and number.parse_digits(10) == size
-    ["units", ..] => is_units_line(words, @units)
+    ["units", ..] => @units is some(units) and is_units_line(words, units)
     ["status", ..] => @status_column is some(column) and is_status_line(line, column)
     ["allow", ..] => @verdicts.get(value_after("allow", line)) == :allow
     ["deny", ..] => @verdicts.get(value_after("deny", line)) == :deny
@@ -86,7 +87,7 @@ fn parse_shortest(word: Str) -> Size {
 }
 
 fn Draft.set_units(edit self, take units: Units) {
-  if @units is not :one_row { refuse("the units are given twice") }
+  if @units is not none { refuse("the units are given twice") }
   @units = units
 }
 
@@ -126,8 +127,8 @@ fn Draft.read_line(edit self, line: Str) {
     @shortest == old @shortest or is_shortest_line(line.word_list())
   }
 
-  claim if succeeds {
-    @units == old @units or is_units_line(line.word_list(), @units)
+  claim if succeeds and @units is some(units) {
+    units == old @units or is_units_line(line.word_list(), units)
   }
 
   claim if succeeds and @status_column is some(column) {
@@ -212,20 +213,12 @@ fn Draft.finish(self) -> Layout {
   length = @length else missing("length")
   line_ending = @line_ending else missing("ending")
   markers = Markers { add: @marker(:add), change: @marker(:change), remove: @marker(:remove) }
-  keys = @keys else "0123456789"
-  statuses = @statuses()
-  Layout(
-    length,
-    line_ending,
-    markers,
-    @fields,
-    keys,
-    @units,
-    statuses,
-    @shortest else 1,
-  ) catch flaw {
-    fail Mistake { line: none, message: "{flaw}" }
-  }
+  var settings = Settings { length, line_ending, markers, all_fields: @fields }
+  if @keys is some(keys) { settings.keys = keys }
+  if @shortest is some(shortest) { settings.shortest = shortest }
+  if @units is some(units) { settings.units = units }
+  settings.statuses = @statuses()
+  Layout(settings) catch flaw { fail Mistake { line: none, message: "{flaw}" } }
 }
 
 pub fn parse(text: Str) -> Layout {
@@ -245,8 +238,10 @@ pub fn parse(text: Str) -> Layout {
       or any done in lines[..index] { not is_ignored(done) and is_keys_line(done.word_list()) }
     invariant draft.shortest is none
       or any done in lines[..index] { not is_ignored(done) and is_shortest_line(done.word_list()) }
-    invariant draft.units is :one_row or any done in lines[..index] {
-      not is_ignored(done) and is_units_line(done.word_list(), draft.units)
+    invariant if draft.units is some(units) {
+      any done in lines[..index] {
+        not is_ignored(done) and is_units_line(done.word_list(), units)
+      }
     }
 
     invariant if draft.status_column is some(column) {
