@@ -44,21 +44,40 @@ spec fn Draft.has_read(self, line: [u8]) -> Bool {
   }
 }
 
+// Each field and optional setting was in the earlier draft, or is from this line.
+spec fn Draft.adds_only(self, line: [u8], earlier: Draft) -> Bool {
+  words = line.word_list()
+  (every field in @fields { earlier.fields.has(field) or is_line_for(words, field) })
+    and (@keys == earlier.keys or is_keys_line(words))
+    and (@shortest == earlier.shortest or is_shortest_line(words))
+    and (if @units is some(units) { units == earlier.units or is_units_line(words, units) })
+    and (if @status_column is some(column) {
+      column == earlier.status_column or is_status_line(line, column)
+    })
+    and every status, verdict in @verdicts {
+      earlier.verdicts.get(status) == verdict or is_verdict_line(line, status, verdict)
+    }
+}
+
 type BadLine { message: Text }
 
 fn refuse(message: Str) -> never { fail BadLine { message } }
+
+fn refuse_with_example(example: Str) -> never { refuse("expected a line such as: {example}") }
 
 // A space can't be a word, so it's spelled out.
 fn literal(word: Str) -> Str {
   if word == "space" { " " } else { word }
 }
 
-fn parse_column(word: Str, limit: u32 = u32.max_value()) -> Size {
+fn parse_number(word: Str, limit: u32) -> Size {
   claim if succeeds { 1 <= result <= limit }
 
   if word.parse_digits(10) is some(number) and 1 <= number <= limit { return Size(number) }
   refuse("expected a number from 1 to {limit}, but found \"{word}\"")
 }
+
+fn parse_column(word: Str) -> Size { parse_number(word, u32.max_value()) }
 
 fn parse_field(name: Str, columns: Str, side: Str, padding: Str) -> Field {
   // Every byte that isn't UTF-8 is read as this character, so the name could match the wrong
@@ -80,17 +99,6 @@ fn parse_field(name: Str, columns: Str, side: Str, padding: Str) -> Field {
   Field { name: name.lower_ascii(), start: first - 1, end: last, alignment, pad: pad[0] }
 }
 
-// The code's field may be on a later line, so the range is left to `Layout.new`.
-fn parse_shortest(word: Str) -> Size {
-  if word.parse_digits(10) is some(number) and Size.of(number) is some(size) { return size }
-  refuse("expected a number from 1 to the code field's width, but found \"{word}\"")
-}
-
-fn Draft.set_units(edit self, take units: Units) {
-  if @units is not none { refuse("the units are given twice") }
-  @units = units
-}
-
 // A status or its column's name may have spaces in it, so it's all the rest of the line.
 fn parse_value(word: Str, line: Str) -> Text {
   claim if succeeds { result.bytes == value_after(word, line) }
@@ -102,7 +110,68 @@ fn parse_value(word: Str, line: Str) -> Text {
   value.lower_ascii()
 }
 
-fn Draft.add_status(edit self, status: Str, verdict: Verdict) {
+fn Draft.read_length(edit self, words: [Str]) {
+  [_, number] = words else refuse_with_example("length 40")
+  if @length is not none { refuse("the length is given twice") }
+  @length = parse_number(number, max_length)
+}
+
+fn Draft.read_ending(edit self, words: [Str]) {
+  [_, name] = words else refuse_with_example("ending crlf")
+  if @line_ending is not none { refuse("the ending is given twice") }
+  @line_ending =
+    LineEnding.from_name(name) else refuse("expected crlf, lf, cr or nothing, but found \"{name}\"")
+}
+
+fn Draft.read_marker(edit self, words: [Str]) {
+  [_, name, marker] = words else refuse_with_example("marker add A")
+  action =
+    Action.from_name(name) else refuse("expected add, change or remove, but found \"{name}\"")
+  if @markers.has(action) { refuse("the marker for {name} is given twice") }
+  @markers[action] = literal(marker)
+}
+
+fn Draft.read_field(edit self, words: [Str]) {
+  [_, name, columns, side, padding] = words else refuse_with_example("field code 8-13 right 0")
+  @fields.push(parse_field(name, columns, side, padding))
+}
+
+fn Draft.read_keys(edit self, words: [Str]) {
+  [_, keys] = words else refuse_with_example("keys 0123456789ABCD")
+  if @keys is not none { refuse("the keys are given twice") }
+  if not is_printable_ascii(keys) { refuse("the keys have to be printable ASCII") }
+  @keys = keys
+}
+
+// The code's field may be on a later line, so the range is left to `Layout.new`.
+fn Draft.read_shortest(edit self, words: [Str]) {
+  [_, word] = words else refuse_with_example("shortest 4")
+  if @shortest is not none { refuse("the shortest code is given twice") }
+  if word.parse_digits(10) is some(number) and Size.of(number) is some(size) {
+    @shortest = size
+  } else {
+    refuse("expected a number from 1 to the code field's width, but found \"{word}\"")
+  }
+}
+
+fn Draft.read_units(edit self, words: [Str]) {
+  units: Units = match words {
+    [_] => :all_alike
+    [_, name] => :differing_in(name.lower_ascii())
+    else => refuse_with_example("units unit")
+  }
+
+  if @units is not none { refuse("the units are given twice") }
+  @units = units
+}
+
+fn Draft.read_status_column(edit self, line: Str) {
+  if @status_column is not none { refuse("the status column is given twice") }
+  @status_column = parse_value("status", line)
+}
+
+fn Draft.read_verdict(edit self, line: Str, verdict: Verdict) {
+  status = parse_value(verdict.name, line)
   if @verdicts.get(status.bytes) is some(earlier) and earlier != verdict {
     refuse("\"{status}\" is both allowed and denied")
   }
@@ -112,78 +181,23 @@ fn Draft.add_status(edit self, status: Str, verdict: Verdict) {
 
 fn Draft.read_line(edit self, line: Str) {
   claim if succeeds { @has_read(line) }
+  claim if succeeds { @adds_only(line, old self) }
   claim every other: List<u8> {
     if succeeds and (old self).has_read(other) { @has_read(other) }
   }
 
-  claim if succeeds {
-    every field in @fields {
-      (old @fields).has(field) or is_line_for(line.word_list(), field)
-    }
-  }
-
-  claim if succeeds { @keys == old @keys or is_keys_line(line.word_list()) }
-  claim if succeeds {
-    @shortest == old @shortest or is_shortest_line(line.word_list())
-  }
-
-  claim if succeeds and @units is some(units) {
-    units == old @units or is_units_line(line.word_list(), units)
-  }
-
-  claim if succeeds and @status_column is some(column) {
-    column == old @status_column or is_status_line(line, column)
-  }
-
-  claim if succeeds {
-    every status, verdict in @verdicts {
-      (old @verdicts).get(status) == verdict or is_verdict_line(line, status, verdict)
-    }
-  }
-
-  match line.words().list() {
-    ["length", number] => {
-      if @length is not none { refuse("the length is given twice") }
-      @length = parse_column(number, max_length)
-    }
-    ["ending", name] => {
-      if @line_ending is not none { refuse("the ending is given twice") }
-      @line_ending = LineEnding.from_name(name)
-        else refuse("expected crlf, lf, cr or nothing, but found \"{name}\"")
-    }
-    ["marker", name, marker] => {
-      action =
-        Action.from_name(name) else refuse("expected add, change or remove, but found \"{name}\"")
-      if @markers.has(action) { refuse("the marker for {name} is given twice") }
-      @markers[action] = literal(marker)
-    }
-    ["field", name, columns, side, padding] =>
-      @fields.push(parse_field(name, columns, side, padding))
-    ["keys", keys] => {
-      if @keys is not none { refuse("the keys are given twice") }
-      if not is_printable_ascii(keys) { refuse("the keys have to be printable ASCII") }
-
-      @keys = keys
-    }
-    ["shortest", number] => {
-      if @shortest is not none { refuse("the shortest code is given twice") }
-      @shortest = parse_shortest(number)
-    }
-    ["units"] => @set_units(:all_alike)
-    ["units", name] => @set_units(:differing_in(name.lower_ascii()))
-    ["status", ..] => {
-      if @status_column is not none { refuse("the status column is given twice") }
-      @status_column = parse_value("status", line)
-    }
-    ["allow", ..] => @add_status(parse_value("allow", line), :allow)
-    ["deny", ..] => @add_status(parse_value("deny", line), :deny)
-    ["length", ..] => refuse("expected a line such as: length 40")
-    ["ending", ..] => refuse("expected a line such as: ending crlf")
-    ["marker", ..] => refuse("expected a line such as: marker add A")
-    ["field", ..] => refuse("expected a line such as: field code 8-13 right 0")
-    ["keys", ..] => refuse("expected a line such as: keys 0123456789ABCD")
-    ["shortest", ..] => refuse("expected a line such as: shortest 4")
-    ["units", ..] => refuse("expected a line such as: units unit")
+  words = line.words().list()
+  match words {
+    ["length", ..] => @read_length(words)
+    ["ending", ..] => @read_ending(words)
+    ["marker", ..] => @read_marker(words)
+    ["field", ..] => @read_field(words)
+    ["keys", ..] => @read_keys(words)
+    ["shortest", ..] => @read_shortest(words)
+    ["units", ..] => @read_units(words)
+    ["status", ..] => @read_status_column(line)
+    ["allow", ..] => @read_verdict(line, :allow)
+    ["deny", ..] => @read_verdict(line, :deny)
     else => refuse(
       "expected a line that starts with length, ending, marker, field or keys, or with shortest, units, status, allow or deny"
     )
