@@ -14,15 +14,25 @@ import ./roster_rules {
 }
 import ./sheet { Row }
 
-// `columns` has the position of each of the layout's fields, in their order.
-data Header { names: List<Text>, columns: List<Size> }
+// The headings, and the position of each column that the layout uses.
+data Header {
+  names: List<Text>,
+  columns: List<Size>,  // One for each of the layout's fields, in their order.
+  id_column: Size,
+  code_column: Size,
+  status_column: Size?,
+}
 
 spec fn Header.bytes(self) -> List<List<u8>> { @names.map(name => name.bytes) }
 
 spec fn Header.is_for(self, layout: Layout) -> Bool {
   @columns.size == layout.fields.size
     and every at, field in layout.fields { @bytes().find(field.name.bytes) == @columns[at] }
-    and if layout.statuses is some(statuses) { @bytes().has(statuses.column.bytes) }
+    and @bytes().find(layout.id_field.name.bytes) == @id_column
+    and @bytes().find(layout.code_field.name.bytes) == @code_column
+    and if layout.statuses is some(statuses) {
+      @status_column is some(column) and @bytes().find(statuses.column.bytes) == column
+    }
 }
 
 const several_lines = "the row runs over several lines, so remove its stray quotes or line breaks"
@@ -62,30 +72,31 @@ fn Header.new(row: Row, layout: Layout) -> Header {
   names = row.cells.map(cell => cell.trim().lower_ascii())
   var columns = List<Size>()
   for field in layout.fields { columns.push(only_column(row, names, field.name)) }
-  if layout.statuses is some(statuses) { _ = only_column(row, names, statuses.column) }
 
-  Header { names, columns }
+  Header {
+    names,
+    columns,
+    id_column: only_column(row, names, layout.id_field.name),
+    code_column: only_column(row, names, layout.code_field.name),
+    status_column: layout.statuses.map(statuses => only_column(row, names, statuses.column)),
+  }
 }
 
-fn Header.value(self, row: Row, field: Field) -> Str {
-  at = @names.find(field.name) else panic("the header has a column for each field")
-  row.cells[at].trim()
-}
+fn value_at(row: Row, column: Size) -> Str { row.cells[column].trim() }
 
 // Returns none if the row's status is in neither list.
 fn Header.verdict(self, row: Row, layout: Layout) -> Verdict? {
+  proved require @is_for(layout)
   claim result == verdict_in(row.bytes(), @bytes(), layout)
 
   statuses = layout.statuses else return :allow
-  at = @names.find(statuses.column) else panic("the header has a column of statuses")
-  statuses.verdicts.get(row.cells[at].trim().lower_ascii().bytes)
+  statuses.verdicts.get(value_at(row, try @status_column).lower_ascii().bytes)
 }
 
-// Returns true if the row has one of the headings in place of a value for this field.
-fn Header.is_echoed_by(self, row: Row, field: Field) -> Bool {
-  claim result == @bytes().has(value_in(row.bytes(), @bytes(), field).lower_ascii())
+fn Header.has_heading(self, value: Str) -> Bool {
+  claim result == @bytes().has(value.bytes.lower_ascii())
 
-  @names.has(@value(row, field).lower_ascii())
+  @names.has(value.lower_ascii())
 }
 
 fn Header.tenant(self, row: Row, layout: Layout) -> Tenant {
@@ -103,13 +114,13 @@ fn Header.tenant(self, row: Row, layout: Layout) -> Tenant {
     refuse(row, "a row has a different number of cells than the header")
   }
 
-  values = @columns.map(at => copy row.cells[at].trim())
+  values = @columns.map(column => copy value_at(row, column))
   for at, field in layout.fields {
     is_required = field.name == id_name or field.name == code_name
     if is_required and values[at].is_empty() { refuse(row, "the {field.name} is blank") }
   }
 
-  if @is_echoed_by(row, layout.id_field) and @is_echoed_by(row, layout.code_field) {
+  if @has_heading(value_at(row, @id_column)) and @has_heading(value_at(row, @code_column)) {
     refuse(row, "this row is a second header")
   }
 
@@ -130,8 +141,8 @@ fn Header.check_is_undamaged(self, row: Row, layout: Layout, role: Role) {
   var faults = List<Text>()
   if @verdict(row, layout) is none { faults.push(unknown_status) }
   if role is :new_roster {
-    code = @value(row, layout.code_field)
-    if @value(row, layout.id_field).starts_with("#") { faults.push(broken_id) }
+    code = value_at(row, @code_column)
+    if value_at(row, @id_column).starts_with("#") { faults.push(broken_id) }
     if not code.bytes.all(byte => layout.keys.has(byte)) { faults.push(off_keypad) }
     if code.size < layout.shortest {
       faults.push("the code is too short (it needs at least {layout.shortest} characters)")
@@ -192,11 +203,12 @@ fn collect(rows: [Row], header: Header, layout: Layout, role: Role) -> Listing? 
 }
 
 // The row's id or code as the controller would see it, whatever is wrong with its other values.
-fn Header.key(self, row: Row, field: Field) -> List<u8>? {
+fn Header.key(self, row: Row, column: Size, field: Field) -> List<u8>? {
+  proved require @bytes().find(field.name.bytes) == column
   claim result == key_in(row.bytes(), @bytes(), field)
 
   if row.cells.size != @names.size { return none }
-  value = row.cells[try @names.find(field.name)].trim()
+  value = value_at(row, column)
   if value.is_empty() { return none }
   field.padded(value) catch _ { none }
 }
@@ -221,9 +233,9 @@ fn Header.check_later_row(self, row: Row, tenant: Tenant, first: Row, layout: La
     refuse(row, "the tenant is the same as on line {first.line}")
   }
 
-  for field in layout.fields {
+  for at, field in layout.fields {
     if layout.may_differ_in(field) { continue }
-    cell: List<u8>? = field.padded(@value(first, field)) catch _ { none }
+    cell: List<u8>? = field.padded(value_at(first, @columns[at])) catch _ { none }
     if cell != field.cell_in(tenant.row) {
       refuse(row, "the {field.name} differs from the tenant's first row, on line {first.line}")
     }
@@ -249,12 +261,14 @@ fn find_mistakes(rows: [Row], header: Header, layout: Layout, role: Role) -> Lis
       code_rows.get(code) == first_with(code, cells[..at], header.bytes(), layout.code_field)
     }
 
-    same_id = earlier_row(edit id_rows, header.key(row, layout.id_field), at)
-    same_code = earlier_row(edit code_rows, header.key(row, layout.code_field), at)
+    same_id = earlier_row(edit id_rows, header.key(row, header.id_column, layout.id_field), at)
+    same_code =
+      earlier_row(edit code_rows, header.key(row, header.code_column, layout.code_field), at)
     {
       tenant = header.tenant(row, layout)
       if same_id is some(first) { header.check_later_row(row, tenant, rows[first], layout) }
-      if same_code is some(first) and header.key(rows[first], layout.id_field) != tenant.id {
+      if same_code is some(first)
+          and header.key(rows[first], header.id_column, layout.id_field) != tenant.id {
         refuse(row, "the code is the same as on line {rows[first].line}")
       }
 
