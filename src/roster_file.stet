@@ -127,29 +127,42 @@ fn Header.tenant(self, row: Row, layout: Layout) -> Tenant {
   layout.tenant(values) catch bad { refuse(row, "the {bad.name} {bad.misfit}") }
 }
 
-// Looks for signs of a damaged export, in a row that has no other mistake.
-fn Header.check_is_undamaged(self, row: Row, layout: Layout, role: Role) {
+// The rules that only NEW has to keep, so that what's on the controller can be mended.
+fn faults_in_new(id: Str, code: Str, layout: Layout) -> List<Text> {
+  var faults = List<Text>()
+  if id.starts_with("#") { faults.push(broken_id) }
+  if not code.bytes.all(byte => layout.keys.has(byte)) { faults.push(off_keypad) }
+  if code.size < layout.shortest {
+    faults.push("the code is too short (it needs at least {layout.shortest} characters)")
+  }
+
+  faults
+}
+
+fn Header.may_be_cut_short(self, row: Row, layout: Layout) -> Bool {
+  claim result == (row.is_unended and uses_last_column(@bytes(), layout))
+
+  row.is_unended
+    and (layout.fields.any(field => @names.last() == field.name)
+      or (layout.statuses is some(statuses) and @names.last() == statuses.column))
+}
+
+// These faults share one message, and are reported only for a row that has no other mistake.
+fn Header.check_status_role_and_ending(self, row: Row, layout: Layout, role: Role) {
+  proved require @is_for(layout)
   claim succeeds
     == (verdict_in(row.bytes(), @bytes(), layout) is not none
       and suits_role(row.bytes(), @bytes(), layout, role)
       and not (row.is_unended and uses_last_column(@bytes(), layout)))
   claim if fails Mistake(mistake) { mistake.line == row.line }
 
-  may_be_cut = row.is_unended
-    and (layout.fields.any(field => @names.last() == field.name)
-      or (layout.statuses is some(statuses) and @names.last() == statuses.column))
   var faults = List<Text>()
   if @verdict(row, layout) is none { faults.push(unknown_status) }
   if role is :new_roster {
-    code = value_at(row, @code_column)
-    if value_at(row, @id_column).starts_with("#") { faults.push(broken_id) }
-    if not code.bytes.all(byte => layout.keys.has(byte)) { faults.push(off_keypad) }
-    if code.size < layout.shortest {
-      faults.push("the code is too short (it needs at least {layout.shortest} characters)")
-    }
+    faults.append(faults_in_new(value_at(row, @id_column), value_at(row, @code_column), layout))
   }
 
-  if may_be_cut { faults.push(cut_short) }
+  if @may_be_cut_short(row, layout) { faults.push(cut_short) }
   if not faults.is_empty() { refuse(row, faults.join(", and ")) }
 }
 
@@ -182,7 +195,7 @@ fn collect(rows: [Row], header: Header, layout: Layout, role: Role) -> Listing? 
     tenant = header.tenant(row, layout) catch _ { return none }
     proof judging_tenant(roster, tenant, cells, at, header.bytes(), layout)
     proof judging_code(roster, tenant, cells, at, header.bytes(), layout)
-    header.check_is_undamaged(row, layout, role) catch _ { return none }
+    header.check_status_role_and_ending(row, layout, role) catch _ { return none }
     if header.verdict(row, layout) == :deny { suspended.add(tenant.id) }
     if not roster.is_code_free_for(tenant) { return none }
     if roster.tenants.get(tenant.id) is some(entry) {
@@ -272,7 +285,7 @@ fn find_mistakes(rows: [Row], header: Header, layout: Layout, role: Role) -> Lis
         refuse(row, "the code is the same as on line {rows[first].line}")
       }
 
-      header.check_is_undamaged(row, layout, role)
+      header.check_status_role_and_ending(row, layout, role)
     } catch mistake {
       mistakes.push(mistake)
     }
