@@ -304,13 +304,6 @@ pub fn Layout.may_differ_in(self, field: Field) -> Bool {
   @units is :differing_in(name) and name == field.name
 }
 
-// Returns true if one tenant may have a row with each of these entries.
-pub fn Layout.can_merge(self, one: Tenant, other: Tenant) -> Bool {
-  @units is not :one_row and @fields.all(field => {
-    @may_differ_in(field) or field.cell_in(one.row) == field.cell_in(other.row)
-  })
-}
-
 pub fn Layout.has_lower_unit(self, one: Tenant, other: Tenant) -> Bool {
   @fields.any(
     field => @may_differ_in(field) and field.cell_in(one.row).less(field.cell_in(other.row))

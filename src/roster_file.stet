@@ -1,6 +1,16 @@
 // Reads a roster from CSV, whose first row names the columns.
+//
+// There are two walks over the rows. `collect` builds the roster, and gives up at the first bad
+// row. Only then does `find_mistakes` list them all, for which it has to remember the first row of
+// every id and code, even a bad one. Doing that on every run takes about a fifth longer.
+//
+// Neither walk has rules of its own. One about a single row belongs in `Header.tenant` if a row
+// that breaks it gives no entry, and otherwise in `check_status_role_and_ending`, or in
+// `faults_in_new` if OLD is exempt. One about two rows belongs in clash.stet. Add it to
+// roster_rules.stet too, since both walks are proved against that.
 part proofs/roster_file
 
+import ./clash
 import ./field { Field }
 import ./layout { Layout, Verdict, code_name, id_name }
 import ./listing { Listing }
@@ -166,6 +176,15 @@ fn Header.check_status_role_and_ending(self, row: Row, layout: Layout, role: Rol
   if not faults.is_empty() { refuse(row, faults.join(", and ")) }
 }
 
+// While every row is good, a tenant's entry can stand in for their first row.
+fn check_against_entry(tenant: Tenant, entry: Tenant, layout: Layout) {
+  claim if layout.describes(tenant) and layout.describes(entry) {
+    succeeds == (layout.units is not :one_row and are_alike(tenant, entry, layout))
+  }
+
+  clash.check_later_row(layout, (field, _) => field.cell_in(entry.row) == field.cell_in(tenant.row))
+}
+
 // Returns none if any row is bad.
 fn collect(rows: [Row], header: Header, layout: Layout, role: Role) -> Listing? {
   proved require header.is_for(layout)
@@ -195,15 +214,22 @@ fn collect(rows: [Row], header: Header, layout: Layout, role: Role) -> Listing? 
     tenant = header.tenant(row, layout) catch _ { return none }
     proof judging_tenant(roster, tenant, cells, at, header.bytes(), layout)
     proof judging_code(roster, tenant, cells, at, header.bytes(), layout)
-    header.check_status_role_and_ending(row, layout, role) catch _ { return none }
-    if header.verdict(row, layout) == :deny { suspended.add(tenant.id) }
-    if not roster.is_code_free_for(tenant) { return none }
-    if roster.tenants.get(tenant.id) is some(entry) {
-      if not layout.can_merge(tenant, entry) { return none }
-      if not layout.has_lower_unit(tenant, entry) {
-        proof keeping_entry(roster, tenant, entry, cells, at, header.bytes(), layout)
-        continue
+    known: read Tenant? = roster.tenants.get(tenant.id)
+    {
+      if known is some(entry) { check_against_entry(tenant, entry, layout) }
+      if roster.holders.get(tenant.code) is some(holder) {
+        clash.check_repeated_code(tenant, holder)
       }
+
+      header.check_status_role_and_ending(row, layout, role)
+    } catch _ {
+      return none
+    }
+
+    if header.verdict(row, layout) == :deny { suspended.add(tenant.id) }
+    if known is some(entry) and not layout.has_lower_unit(tenant, entry) {
+      proof keeping_entry(roster, tenant, entry, cells, at, header.bytes(), layout)
+      continue
     }
 
     spec before = roster
@@ -235,23 +261,18 @@ fn earlier_row(edit first_rows: Map<List<u8>, Size>, key: List<u8>?, at: Size) -
 }
 
 // `tenant` is from `row`, and `first` is the first row with their id, which may be bad.
-fn Header.check_later_row(self, row: Row, tenant: Tenant, first: Row, layout: Layout) {
+fn Header.check_against_first(self, row: Row, tenant: Tenant, first: Row, layout: Layout) {
   proved require @is_for(layout) and first.cells.size == @names.size
   proved require is_tenant_in(tenant, row.bytes(), @bytes(), layout)
   claim succeeds
     == (layout.units is not :one_row and agrees_with(first.bytes(), row.bytes(), @bytes(), layout))
   claim if fails Mistake(mistake) { mistake.line == row.line }
 
-  if layout.units is :one_row {
-    refuse(row, "the tenant is the same as on line {first.line}")
-  }
-
-  for at, field in layout.fields {
-    if layout.may_differ_in(field) { continue }
-    cell: List<u8>? = field.padded(value_at(first, @columns[at])) catch _ { none }
-    if cell != field.cell_in(tenant.row) {
-      refuse(row, "the {field.name} differs from the tenant's first row, on line {first.line}")
-    }
+  clash.check_later_row(layout, (field, at) => {
+    cell = field.padded(value_at(first, @columns[at])) catch _ { return false }
+    cell == field.cell_in(tenant.row)
+  }) catch found {
+    refuse(row, found.message(first.line))
   }
 }
 
@@ -279,10 +300,12 @@ fn find_mistakes(rows: [Row], header: Header, layout: Layout, role: Role) -> Lis
       earlier_row(edit code_rows, header.key(row, header.code_column, layout.code_field), at)
     {
       tenant = header.tenant(row, layout)
-      if same_id is some(first) { header.check_later_row(row, tenant, rows[first], layout) }
-      if same_code is some(first)
-          and header.key(rows[first], header.id_column, layout.id_field) != tenant.id {
-        refuse(row, "the code is the same as on line {rows[first].line}")
+      if same_id is some(first) { header.check_against_first(row, tenant, rows[first], layout) }
+      if same_code is some(first) {
+        holder = header.key(rows[first], header.id_column, layout.id_field)
+        clash.check_repeated_code(tenant, holder) catch found {
+          refuse(row, found.message(rows[first].line))
+        }
       }
 
       header.check_status_role_and_ending(row, layout, role)
