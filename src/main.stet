@@ -2,6 +2,7 @@
 import cli
 import io
 import system
+import ./empty_old
 import ./layout { Layout }
 import ./layout_file
 import ./layout_rules { is_layout_in }
@@ -14,6 +15,7 @@ import ./roster_file
 import ./roster_rules { is_listing_in, is_valid_roster }
 import ./summary
 import ./update_file
+import ./zero_bytes
 
 const program = "gate-update"
 
@@ -128,26 +130,22 @@ claim before save(_, bytes) {
 
 claim never uses files except [files.read, save]
 
+fn refuse(file: cli.File, take mistakes: List<Mistake>) -> never {
+  fail Failure.refused("{file.path()}", mistakes)
+}
+
 // Spreadsheets often save in an older encoding than UTF-8. That does no harm, since only ASCII can
 // go in a record, and a field's name has to be UTF-8. Other bytes are either refused with their
 // line, or in a comment or a column that isn't used.
 fn read_text(file: cli.File) -> Text {
   bytes = io.read(file.path()) catch e { fail Failure.unusable("{e.unquoted()}") }
-
-  // A broken copy can leave zero bytes in place of lines, where they'd pass for a note or a
-  // comment.
-  if bytes.find(0) is some(at) {
-    line = 1 + bytes[..at].count(byte => byte == '\n')
-    message = "the file has a zero byte, so it's damaged or has to be saved as UTF-8"
-    fail Failure.refused("{file.path()}", [Mistake { line, message }])
-  }
-
+  zero_bytes.check(bytes) catch mistake { refuse(file, [mistake]) }
   bytes.utf8_lossy()
 }
 
 fn read_layout(file: cli.File) -> Layout {
   text = read_text(file)
-  layout_file.parse(text) catch mistake { fail Failure.refused("{file.path()}", [mistake]) }
+  layout_file.parse(text) catch mistake { refuse(file, [mistake]) }
 }
 
 fn read_roster(file: cli.File, layout: Layout, role: Role) -> Listing {
@@ -155,9 +153,7 @@ fn read_roster(file: cli.File, layout: Layout, role: Role) -> Listing {
   claim if succeeds and role is :new_roster { layout.can_type_all(result.admitted) }
 
   text = read_text(file)
-  roster_file.parse(text, layout, role) catch mistakes {
-    fail Failure.refused("{file.path()}", mistakes.all)
-  }
+  roster_file.parse(text, layout, role) catch mistakes { refuse(file, mistakes.all) }
 }
 
 // cli keeps an option's last value, and can only reject repeats of all the options or of none.
@@ -183,18 +179,6 @@ fn check_out_is_not_an_input(options: Options) {
   }
 }
 
-// A roster that has lost all its rows, or its line breaks, looks just like one for a first load.
-fn check_empty_old(before: Listing, options: Options) {
-  if before.ids.is_empty() == options.empty_old { return }
-  message = if options.empty_old {
-    "--empty-old was given, but it has {before.ids.size.with_noun("tenant", "tenants")}"
-  } else {
-    "it has no tenants, so if the controller holds none, run again with --empty-old"
-  }
-
-  fail Failure.refused("{options.old_roster.path()}", [Mistake { line: none, message }])
-}
-
 // This replaces the file in one step, since half of one could leave a tenant locked out.
 fn save(out: Path, bytes: [u8]) {
   claim before io.save(path, written, is_durable) {
@@ -213,9 +197,9 @@ fn run(options: Options) {
   layout = read_layout(options.layout)
   before = read_roster(options.old_roster, layout, :old_roster)
   after = read_roster(options.new_roster, layout, :new_roster)
-  check_empty_old(before, options)
+  empty_old.check(before, options.empty_old) catch mistake { refuse(options.old_roster, [mistake]) }
   leavers.check(before, after, options.leavers) catch mistakes {
-    fail Failure.refused("{options.new_roster.path()}", mistakes.all)
+    refuse(options.new_roster, mistakes.all)
   }
 
   first = priority.find(options.first, layout.id_field, before, after) catch mistake {
