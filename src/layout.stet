@@ -266,17 +266,6 @@ pub spec fn Layout.has_keys_for(self, value: [u8]) -> Bool {
   every byte in value { @keys.has(byte) }
 }
 
-// Some keys can be pressed that give this code, once they're padded.
-pub spec fn Layout.can_type(self, code: [u8]) -> Bool {
-  any pressed: List<u8> {
-    pressed.size > 0 and @has_keys_for(pressed) and @code_field.is_cell_for(code, pressed)
-  }
-}
-
-pub spec fn Layout.can_type_all(self, roster: Roster) -> Bool {
-  every _, tenant in roster.tenants { @can_type(tenant.code) }
-}
-
 pub data BadValue { name: Text, misfit: Misfit }
 
 // Makes a tenant from a value for each of `fields`. Columns that no field takes are spaces.

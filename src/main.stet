@@ -106,16 +106,9 @@ claim before save(_, bytes) {
   }
 }
 
-// No add or change carries a code that the keypad can't type.
-claim before save(_, bytes) {
-  any update_file.between(_, _, layout, _) returned file {
-    bytes == file.bytes and update_file.can_all_be_typed(file.updates, layout)
-  }
-}
-
 // No record adds or changes a tenant who has a denied row in NEW, and after the last the controller
-// holds none of them. Nor does an add or a change carry a code that's too short there, or an id
-// that starts with #.
+// holds none of them. Nor does an add or a change carry a code that's off the keypad or too short,
+// or an id that starts with #.
 claim before save(_, bytes) {
   any cli.read<Options>(_, _, _, _, _) returned options {
     any update_file.between(before, _, layout, _) returned file {
@@ -150,7 +143,6 @@ fn read_layout(file: cli.File) -> Layout {
 
 fn read_roster(file: cli.File, layout: Layout, role: Role) -> Listing {
   claim if succeeds { layout.describes_all(result.admitted) }
-  claim if succeeds and role is :new_roster { layout.can_type_all(result.admitted) }
 
   text = read_text(file)
   roster_file.parse(text, layout, role) catch mistakes { refuse(file, mistakes.all) }

@@ -323,7 +323,6 @@ pub fn parse(text: Str, layout: Layout, role: Role) -> Listing {
     is_listing_in(result, text, layout) and layout.describes_all(result.admitted)
   }
 
-  claim if succeeds and role is :new_roster { layout.can_type_all(result.admitted) }
   claim if succeeds {
     every id: Id { result.suspended.has(id) == is_denied_in(id, text, layout) }
   }

@@ -288,17 +288,20 @@ pub spec fn is_listing_in(listing: Listing, text: [u8], layout: Layout) -> Bool 
 
 // The lemmas below check the rules above against what must never happen.
 
-// The entry is from a row whose id wasn't typed with a leading #, and whose code is long enough.
-// Only the row can show that, since padding could hide either fault.
+// The entry is from a row that keeps NEW's three rules: its code is made of the keypad's keys and
+// is long enough, and its id has no leading #. Only the row can show that, since padding could hide
+// a fault or look like one.
 pub spec fn is_fit_to_send(entry: Tenant, text: [u8], layout: Layout) -> Bool {
   opaque
 
   header = filled_rows(text).first() else return false
   names = names_in(header)
   any row in filled_rows(text)[1..] {
+    code = value_in(row, names, layout.code_field)
     is_tenant_in(entry, row, names, layout)
+      and layout.has_keys_for(code)
+      and code.size >= layout.shortest
       and not value_in(row, names, layout.id_field).starts_with("#")
-      and value_in(row, names, layout.code_field).size >= layout.shortest
   }
 }
 

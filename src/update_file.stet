@@ -49,12 +49,6 @@ pub spec fn spells(bytes: [u8], updates: [Update], layout: Layout) -> Bool {
     and spells(bytes[..start], updates[..updates.size - 1], layout)
 }
 
-pub spec fn can_all_be_typed(updates: [Update], layout: Layout) -> Bool {
-  every update in updates {
-    update.action is :remove or layout.can_type(update.tenant.code)
-  }
-}
-
 // In these two, `text` is the new roster's.
 pub spec fn keeps_denied_out(
   updates: [Update],
@@ -120,7 +114,6 @@ pub fn between(before: Listing, after: Listing, layout: Layout, first: Id? = non
 
   claim every id in after.suspended { keeps_out(id, before.admitted, result.updates) }
   claim spells(result.bytes, result.updates, layout)
-  claim if layout.can_type_all(after.admitted) { can_all_be_typed(result.updates, layout) }
   claim every text: Text {
     if is_valid_roster(text, layout, :new_roster) and is_listing_in(after, text, layout) {
       keeps_denied_out(result.updates, before, text, layout)
