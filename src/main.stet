@@ -62,22 +62,21 @@ spec fn is_known_to_differ(input: cli.File, out: Path) -> Bool {
   }
 }
 
-// All that's ever written is the finished update file, once. It leads from the roster in OLD to the
-// one in NEW, has the layout in LAYOUT, and goes to --out, which is none of those three. No more
-// tenants leave than the rule allows, or else just as many as --leavers says.
-claim before save(out, bytes) {
-  not save called and any cli.read<Options>(_, _, _, _, _) returned options {
+spec fn is_path_of_new(path: Path) -> Bool {
+  last cli.read<Options> returned options and path == options.new_roster.path()
+}
+
+// Nothing is written but by `save`, which is called at most once.
+claim never uses files except [files.read, save]
+claim before save(_, _) { not save called }
+
+// The file goes to --out, which is none of the inputs.
+claim before save(out, _) {
+  every cli.read<Options> returned options {
     out == options.out.path()
       and is_known_to_differ(options.old_roster, out)
       and is_known_to_differ(options.new_roster, out)
       and is_known_to_differ(options.layout, out)
-      and any update_file.between(before, after, layout, _) returned file {
-        bytes == file.bytes
-          and is_layout_from(layout, options.layout)
-          and is_roster_from(before, options.old_roster, layout, :old_roster)
-          and is_roster_from(after, options.new_roster, layout, :new_roster)
-          and leavers.are_allowed(before, after, options.leavers)
-      }
   }
 }
 
@@ -86,42 +85,56 @@ claim before save(_, _) {
   not any io.read(_, _) returned bytes { bytes.has(0) }
 }
 
-// The controller is taken to have no tenants just when --empty-old says so.
+// What's saved is a finished update file. So the claims below, about every update file that's made,
+// cover the one that's saved.
 claim before save(_, bytes) {
-  any cli.read<Options>(_, _, _, _, _) returned options {
-    any update_file.between(before, _, _, _) returned file {
-      bytes == file.bytes and (before.ids.size == 0) == options.empty_old
-    }
-  }
+  any update_file.between(_, _, _, _) returned file { bytes == file.bytes }
+}
+
+// It leads from the roster in OLD to the one in NEW, and has the layout in LAYOUT.
+claim before update_file.between(before, after, layout, _) {
+  last cli.read<Options> returned options
+    and is_layout_from(layout, options.layout)
+    and is_roster_from(before, options.old_roster, layout, :old_roster)
+    and is_roster_from(after, options.new_roster, layout, :new_roster)
+}
+
+// The controller is taken to have no tenants just when --empty-old says so.
+claim before update_file.between(before, _, _, _) {
+  last cli.read<Options> returned options and (before.ids.size == 0) == options.empty_old
+}
+
+// No more tenants leave than the rule allows, or else just as many as --leavers says.
+claim before update_file.between(before, after, _, _) {
+  last cli.read<Options> returned options and leavers.are_allowed(before, after, options.leavers)
 }
 
 // The tenant who's put first is the one that --first names, and is in one of the rosters. Without
 // the option, nobody is.
-claim before save(_, bytes) {
-  any cli.read<Options>(_, _, _, _, _) returned options {
-    any update_file.between(before, after, layout, first) returned file {
-      bytes == file.bytes
-        and priority.is_named(first, options.first, layout.id_field, before, after)
-    }
-  }
+claim before update_file.between(before, after, layout, first) {
+  last cli.read<Options> returned options
+    and priority.is_named(first, options.first, layout.id_field, before, after)
 }
 
 // No record adds or changes a tenant who has a denied row in NEW, and after the last the controller
-// holds none of them. Nor does an add or a change carry a code that's off the keypad or too short,
-// or an id that starts with #.
-claim before save(_, bytes) {
-  any cli.read<Options>(_, _, _, _, _) returned options {
-    any update_file.between(before, _, layout, _) returned file {
-      bytes == file.bytes and any io.read(path, _) returned text {
-        path == options.new_roster.path()
-          and update_file.keeps_denied_out(file.updates, before, text.utf8_lossy(), layout)
-          and update_file.are_fit_to_send(file.updates, text.utf8_lossy(), layout)
-      }
+// holds none of them.
+claim before save(_, _) {
+  every update_file.between(before, _, layout, _) returned file {
+    any io.read(path, _) returned bytes {
+      is_path_of_new(path)
+        and update_file.keeps_denied_out(file.updates, before, bytes.utf8_lossy(), layout)
     }
   }
 }
 
-claim never uses files except [files.read, save]
+// No add or change carries a code that's off the keypad or too short, or an id that starts with #.
+claim before save(_, _) {
+  every update_file.between(_, _, layout, _) returned file {
+    any io.read(path, _) returned bytes {
+      is_path_of_new(path) and update_file.are_fit_to_send(file.updates, bytes.utf8_lossy(), layout)
+    }
+  }
+}
 
 fn refuse(file: cli.File, take mistakes: List<Mistake>) -> never {
   fail Failure.refused("{file.path()}", mistakes)
