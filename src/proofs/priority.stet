@@ -94,7 +94,6 @@ proof fn sending_rest(
       }
 
       prove shares_no_code(gate_after(before, done + [last]))
-      one_more(done, last, before, after)
     }
   }
 }
